@@ -1,0 +1,185 @@
+// Adds filings to a nested tree, or removes them, a sorted batch at a time. Each node that changes
+// is written once, to new pages, so the old tree stays whole.
+import ./node { Entry, Node, Tree }
+import ./order { Filing }
+import ./pager { Pager }
+import ./tree { load, parts_per_fact }
+
+pub type Action = add | remove
+
+// Returns the changed tree. `filings` must be sorted, and may have repeats.
+pub fn apply(edit pages: Pager, before: Tree, action: Action, filings: [Filing]) -> Tree {
+  require filings.is_sorted()
+
+  if filings.is_empty() { return before }
+  edit_tree(edit pages, before, Batch { action, filings, depth: 0 })
+}
+
+// Sorted filings that share their first `depth` parts.
+data Batch { action: Action, filings: [Filing], depth: Int }
+
+// Takes off the filings whose next part comes before `key`, or all of them if there's no key.
+fn Batch.split_before(edit self, key: Str?) -> Batch {
+  from self
+
+  size = @filings.partition_point(filing => key is not some(limit) or filing[@depth] < limit)
+  front = Batch { ..self, filings: @filings[..size] }
+  @filings = @filings[size..]
+  front
+}
+
+fn edit_tree(edit pages: Pager, before: Tree, batch: Batch) -> Tree {
+  if batch.depth == parts_per_fact {
+    return match batch.action {
+      :add => node.end_of_fact
+      :remove => Tree {}
+    }
+  }
+
+  top = edit_node(edit pages, before, batch) else return before
+  write_root(edit pages, top)
+}
+
+// Returns the node's new contents, of any size and not yet written, or none if nothing changed.
+fn edit_node(edit pages: Pager, before: Tree, batch: Batch) -> Node? {
+  Node { height, entries } = load(pages, before)
+  edited = if height == 0 {
+    edit_leaf(edit pages, entries, batch)
+  } else {
+    edit_branch(edit pages, height - 1, entries, batch)
+  }
+
+  // A batch only adds or only removes, so any change shows in the count.
+  if fact_count(edited) == before.count { return none }
+
+  release(edit pages, before)
+  Node { height, entries: edited }
+}
+
+fn edit_leaf(edit pages: Pager, entries: [Entry], batch: Batch) -> List<Entry> {
+  var edited = List<Entry>(), rest = entries
+  for filings in batch.filings.chunks_by(filing => filing[batch.depth]) {
+    key = filings[0][batch.depth]
+    earlier = rest.partition_point(entry => entry.key < key)
+    edited.extend(rest[..earlier])
+    rest = rest[earlier..]
+
+    var below = Tree {}
+    if rest.first() is some(entry) and entry.key == key {
+      below = entry.below
+      rest = rest[1..]
+    }
+
+    below = edit_tree(edit pages, below, Batch { ..batch, filings, depth: batch.depth + 1 })
+    if below.count > 0 { edited.push(Entry { key, below }) }
+  }
+
+  edited.extend(rest)
+  edited
+}
+
+// The contents of neighboring children that change are pooled, and then divided into new nodes. A
+// pool that's too small for a page takes in the next child, or at the end the one before it.
+fn edit_branch(
+  edit pages: Pager,
+  child_height: u8,
+  children: [Entry],
+  batch: Batch,
+) -> List<Entry> {
+  var edited = List<Entry>(), pool = List<Entry>(), rest = copy batch
+  for index, child in children {
+    share = rest.split_before(children.get(index + 1)?.key)
+    if not share.filings.is_empty() and edit_node(edit pages, child.below, share) is some(changed) {
+      pool.append(changed.entries)
+    } else if needs_neighbor(pages, pool) {
+      pool.append(dissolve(edit pages, child.below))
+    } else {
+      edited.append(write_level(edit pages, child_height, pool))
+      pool.clear()
+      edited.push(child)
+    }
+  }
+
+  if needs_neighbor(pages, pool) and edited.pop() is some(previous) {
+    pool = dissolve(edit pages, previous.below) + pool
+  }
+
+  edited + write_level(edit pages, child_height, pool)
+}
+
+// Writes a tree's top node, with levels added above it or dropped as its size calls for.
+fn write_root(edit pages: Pager, take top: Node) -> Tree {
+  while top.height > 0 and top.entries is [only_child] {
+    top = Node { height: top.height - 1, entries: dissolve(edit pages, only_child.below) }
+  }
+
+  loop {
+    level = write_level(edit pages, top.height, top.entries)
+    match level {
+      [] => return Tree {}
+      [root] => return root.below
+      else => top = Node { height: top.height + 1, entries: level }
+    }
+  }
+}
+
+// Divides the entries among nodes of about equal size, and returns an entry for each node.
+fn write_level(edit pages: Pager, height: u8, entries: [Entry]) -> List<Entry> {
+  var level = List<Entry>(), rest = entries
+  for length in run_lengths(node.entry_sizes(entries), pages.page_size - node.header_size) {
+    level.push(Entry { key: rest[0].key, below: write_node(edit pages, height, rest[..length]) })
+    rest = rest[length..]
+  }
+
+  level
+}
+
+// How many entries go in each node. Every node but the last gets at least two, even if it then
+// spans several pages, so that each level of a tree is smaller than the one below, however long its
+// keys.
+fn run_lengths(sizes: [Size], capacity: Int) -> List<Int> {
+  var lengths = List<Int>(), start = 0, bytes_left: Int = sizes.sum()
+  while start < sizes.size {
+    even_share = bytes_left.ceil_div(bytes_left.ceil_div(capacity))
+    var end = start, filled = 0
+    while end < sizes.size
+        and (end - start < 2 or (filled < even_share and filled + sizes[end] <= capacity)) {
+      filled += sizes[end]
+      end += 1
+    }
+
+    lengths.push(end - start)
+    bytes_left -= filled
+    start = end
+  }
+
+  lengths
+}
+
+fn write_node(edit pages: Pager, height: u8, entries: [Entry]) -> Tree {
+  bytes = node.encode(height, entries)
+  count = fact_count(entries)
+  if is_worth_a_page(pages, bytes.size) {
+    Tree { count, root: :paged(pages.write(bytes)) }
+  } else {
+    Tree { count, root: :embedded(bytes) }
+  }
+}
+
+fn is_worth_a_page(pages: Pager, size: Int) -> Bool { size > pages.page_size / 4 }
+
+fn needs_neighbor(pages: Pager, pool: [Entry]) -> Bool {
+  not pool.is_empty() and not is_worth_a_page(pages, node.entry_sizes(pool).sum())
+}
+
+fn fact_count(entries: [Entry]) -> Size { entries.sum(entry => entry.below.count) }
+
+// Gives up a node's pages, and returns its entries for another node to hold.
+fn dissolve(edit pages: Pager, subtree: Tree) -> List<Entry> {
+  release(edit pages, subtree)
+  load(pages, subtree).entries
+}
+
+fn release(edit pages: Pager, subtree: Tree) {
+  if subtree.root is :paged(extent) { pages.release(extent) }
+}
