@@ -1,0 +1,118 @@
+// A store is a folder with a file of pages and a root file. A change writes pages that aren't in
+// use, syncs them, and then replaces the root file. So there's nothing to repair after a kill.
+import io
+import ./fact { Fact }
+import ./node { Tree }
+import ./order { Order, Plan }
+import ./pager { Damage, PageSize, Pager }
+import ./root { Root }
+import ./tree { Flow }
+import ./tree_edit { Action }
+
+pub type Store { pub readonly pages: Pager, trees: [Tree; 3] }
+
+pub type NoStore {}
+
+// A whole disk block, so that a torn write can't reach the page beside it.
+const default_page_size = 4096
+
+fn root_path(folder: Path) -> Path { "{folder}/facts.root" }
+fn pages_path(folder: Path) -> Path { "{folder}/facts.pages" }
+
+// Makes an empty store, unless the folder has one already.
+pub fn create(folder: Path, page_size: PageSize = default_page_size) {
+  io.make_folders(folder)
+  _lock = lock(folder, shared: false)
+  if read_root(folder) is not none { return io.sync(folder) }
+
+  io.open_to_write(pages_path(folder)).sync()
+  io.save(root_path(folder), Root { page_size }.encode())
+}
+
+// Reads the store. Other readers may run meanwhile, and a change waits.
+pub fn view<T: Owned, E>(folder: Path, look: fn(Store) -> T fails E) -> T {
+  _lock = lock(folder, shared: true)
+  saved = read_root(folder) else fail NoStore {}
+  look(Store(io.open(pages_path(folder)), saved))
+}
+
+// Saves all that `work` does, or nothing if it fails. So `work` must pass on any failure of the
+// store's methods, which may leave the orders half changed in memory.
+pub fn change<T: Owned, E>(folder: Path, work: fn(edit Store) -> T fails E) -> T {
+  _lock = lock(folder, shared: false)
+  var store = begin_change(folder)
+  outcome = work(edit store)
+  store.commit(folder)
+  outcome
+}
+
+fn Store.new(take file: io.File, take saved: Root) -> Store {
+  Store { pages: Pager(file, saved.page_size, saved.space), trees: saved.trees }
+}
+
+fn lock(folder: Path, shared: Bool) -> io.Lock {
+  io.lock("{folder}/", shared: shared) catch io.Error { reason: :missing, .. } { fail NoStore {} }
+}
+
+fn read_root(folder: Path) -> Root? {
+  saved = io.read(root_path(folder)) catch io.Error { reason: :missing, .. } {
+    if io.stat(pages_path(folder)) is some(pages) and pages.size > 0 {
+      fail Damage { problem: "the root file is missing" }
+    }
+
+    return none
+  }
+
+  root.decode(saved)
+}
+
+fn begin_change(folder: Path) -> Store {
+  saved = read_root(folder) else fail NoStore {}
+
+  // The last change may have been killed before its root was durable. A power cut would then bring
+  // back the root before it, whose pages this change is about to reuse.
+  io.sync(folder)
+
+  file = io.open_to_write(pages_path(folder), create: false)
+  saved_size = Int(saved.space.page_count) * saved.page_size
+  if file.size() < saved_size { fail Damage { problem: "the file of pages is cut short" } }
+
+  // Drop what an unfinished change added. If its sync failed, writing there again wouldn't last.
+  if file.size() > saved_size { file.resize(saved_size) }
+
+  Store(file, saved)
+}
+
+fn Store.commit(self, folder: Path) {
+  require @trees.all(filed => filed.count == @trees[0].count)
+
+  // The root is saved only once the pages are durable, and success means that it was saved.
+  claim before io.save(_, _, _) { io.File.sync returned _ }
+  claim if succeeds { io.save returned _ }
+
+  changed = Root { page_size: @pages.page_size, space: @pages.space(), trees: @trees }
+  @pages.sync()
+  io.save(root_path(folder), changed.encode())
+}
+
+pub fn Store.tree(self, order: Order) -> read Tree { @trees[Int(order)] }
+
+pub fn Store.count(self, plan: Plan) -> Size {
+  tree.below(@pages, @tree(plan.order), plan.prefix).count
+}
+
+pub fn Store.scan(self, plan: Plan, visit: fn(Fact) -> Flow) {
+  tree.scan(@pages, @tree(plan.order), plan.prefix, filing => visit(plan.order.fact(filing)))
+}
+
+// Adds or removes the facts in all three orders, and returns how many were really added or removed.
+pub fn Store.apply(edit self, action: Action, facts: [Fact]) -> Int {
+  count_before = @tree(:spv).count
+  for order in Order.all {
+    var filings = facts.map(fact => order.filing(fact))
+    filings.sort()
+    @trees[Int(order)] = tree_edit.apply(edit @pages, @trees[Int(order)], action, filings)
+  }
+
+  (@tree(:spv).count - count_before).abs()
+}
