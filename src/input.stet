@@ -1,11 +1,16 @@
 // Turns what people type into facts and patterns.
+import io
 import unicode
 import ./fact { Fact, Pattern }
 
 pub table Problem   | message: Str {
   blank             | "a part can't be blank"
   control_character | "a part can't have a tab, a line break or another control character"
+  not_three_parts   | "expected a subject, a property and a value, with tabs between them"
+  not_utf8          | "the text isn't UTF-8"
 }
+
+pub data BadLine { number: Int, problem: Problem }
 
 // Spellings that look the same are made the same. Case still counts.
 pub fn name(typed: Str) -> Text {
@@ -28,6 +33,24 @@ pub fn pattern(subject: Text?, property: Text?, value: Text?) -> Pattern {
 
 fn known_name(typed: Text?) -> Text? { name(try typed) }
 
+// Reads a fact from each line that isn't blank.
+pub fn read_facts(take reader: io.Reader) -> List<Fact> {
+  var facts = List<Fact>(), number = 0
+  reader.each_line(line => {
+    number += 1
+    if line.trim().is_empty() { return }
+    facts.push(parse_line(line) catch problem { fail BadLine { number, problem } })
+  })
+
+  facts
+}
+
+fn parse_line(line: [u8]) -> Fact {
+  text = line.utf8() else fail Problem.not_utf8
+  [subject, property, value] = text.split('\t').list() else fail Problem.not_three_parts
+  whole_fact(subject, property, value)
+}
+
 test name {
   " Side entrance\u{a0}" => "Side entrance"
   "Mu\u{303}rang'a"      => "Mũrang'a"
@@ -36,3 +59,5 @@ test name {
 expect name(" ") fails :blank
 expect name("a\tb") fails :control_character
 expect name("\u{1b}[2J") fails :control_character
+expect parse_line("a\tb\tc\td") fails :not_three_parts
+expect parse_line([0xff]) fails :not_utf8

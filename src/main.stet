@@ -16,11 +16,14 @@ Options is cli.Cli { folder as "STORE", command as "COMMAND" }
 type Command =
   | init  // make an empty store
   | add(subject: Text, property: Text, value: Text)  // add a fact
+  | import_file(file: cli.FileOrDash)  // add a fact from each line: three parts, with tabs between
   | remove(subject: Text, property: Text, value: Text)  // remove a fact
   | find(Known)  // print the facts that have the given parts
   | count(Known)  // count the facts that have the given parts
   | tally(part: Part, Known)  // count them for each subject, property or value
   | explain(Known)  // say which order a lookup reads
+
+Command is cli.Cli { import_file as "import" }
 
 data Known {
   subject: Text?,   // only facts with this subject
@@ -46,6 +49,7 @@ fn run(folder: Path, command: Command) -> Text {
     :init => commands.init(folder)
     :add(subject, property, value) =>
       commands.add(folder, [input.whole_fact(subject, property, value)])
+    :import_file(file) => commands.add(folder, input.read_facts(io.reader_or_stdin(file.path())))
     :remove(subject, property, value) =>
       commands.remove(folder, input.whole_fact(subject, property, value))
     :find(known) => commands.find(folder, known.pattern())
@@ -66,6 +70,7 @@ fn main() -> u8 {
       store.NoStore(_) =>
         report(:refused, "there's no store in {options.folder}: make one with init")
       input.Problem(problem) => report(:bad_input, problem.message)
+      input.BadLine(line) => report(:bad_input, "line {line.number}: {line.problem.message}")
       io.Error(error) => report(:file_error, "{error}")
       pager.Damage(damage) => report(:damaged, "the store is damaged: {damage.problem}")
     }

@@ -49,6 +49,27 @@ test "a fact is kept once, and can be removed" with scenarios {
   })
 }
 
+test "an import reads what find prints, and what a spreadsheet saves" with scenarios {
+  with_store(() => {
+    expect run_command("db import -", input: facts("find")).stdout == "0 added, 4 already known\n"
+    write_file(
+      "survey",
+      "\u{feff}school\tramp\t no \r\n\t\t\r\nschool\tramp\tno\r\nschool\tlift\tno",
+    )
+    expect facts("import survey") == "2 added, 1 already known\n"
+    expect facts("find -s school") == "school\tlift\tno\nschool\tramp\tno\n"
+  })
+}
+
+test "an import with a bad line adds nothing" with scenarios {
+  with_store(() => {
+    expect run_command("db import -", input: "a\tb\tc\n\na\t\tc\n")
+      == failure(2, "line 3: a part can't be blank")
+    expect run_command("db import survey") == failure(3, "\"survey\": no such file or folder")
+    expect facts("count") == "4\n"
+  })
+}
+
 test "each kind of failure has its message and exit code" with scenarios {
   with_store(() => {
     expect run_command("bd add a b c") == failure(1, "there's no store in bd: make one with init")
@@ -81,6 +102,20 @@ test "whatever fails, a store is made whole or not at all" with scenarios {
 test "whatever fails, a removal is whole or not at all" with scenarios {
   with_store(() => {
     check_all_or_nothing("db remove clinic ramp yes", reads: [
+      "db find", "db find -p ramp", "db find -v yes",
+    ])
+  })
+}
+
+// Enough facts for several pages in each order.
+fn large_survey() -> Text {
+  List.filled_by(150, i => "primary school number {i}\tramp\tyes\n").join("")
+}
+
+test "whatever fails, an import is whole or not at all" with scenarios {
+  with_store(() => {
+    write_file("survey", large_survey())
+    check_all_or_nothing("db import survey", reads: [
       "db find", "db find -p ramp", "db find -v yes",
     ])
   })
