@@ -1,5 +1,6 @@
 // What each command does. A command returns its output, to be printed once the store is unlocked,
 // so that someone paging through an answer doesn't hold up everyone else.
+import ./audit
 import ./catalog
 import ./fact { Fact, Part, Pattern }
 import ./order
@@ -38,6 +39,13 @@ pub fn tally(folder: Path, pattern: Pattern, part: Part) -> Text {
 pub fn explain(pattern: Pattern) -> Text {
   plan = order.plan(pattern)
   "order {plan.order.name}: {(plan.prefix + ["*", "*", "*"])[..3].join(" > ")}\n"
+}
+
+pub fn check(folder: Path) -> Text {
+  view(folder, store => {
+    audit.check(store)
+    "ok: all three orders hold the same {store.tree(:spv).count.with_noun("fact", "facts")}\n"
+  })
 }
 
 fn add_line(edit output: Text, fact: Fact) {

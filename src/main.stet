@@ -22,6 +22,7 @@ type Command =
   | count(Known)  // count the facts that have the given parts
   | tally(part: Part, Known)  // count them for each subject, property or value
   | explain(Known)  // say which order a lookup reads
+  | check  // read the whole store, and compare its three orders
 
 Command is cli.Cli { import_file as "import" }
 
@@ -56,6 +57,7 @@ fn run(folder: Path, command: Command) -> Text {
     :count(known) => commands.count(folder, known.pattern())
     :tally(part, known) => commands.tally(folder, known.pattern(), part)
     :explain(known) => commands.explain(known.pattern())
+    :check => commands.check(folder)
   }
 }
 

@@ -46,6 +46,7 @@ test "a fact is kept once, and can be removed" with scenarios {
     expect facts("remove library ramp yes") == "1 removed\n"
     expect facts("remove library ramp yes") == "0 removed\n"
     expect facts("find -v yes") == "clinic\tramp\tyes\n"
+    expect facts("check") == "ok: all three orders hold the same 3 facts\n"
   })
 }
 
