@@ -1,0 +1,96 @@
+// What merging two names means, apart from how the facts are stored.
+import bytes { Bytes }
+import ./fact { Fact, Pattern }
+
+pub data Merge { duplicate: Text, kept: Text } where duplicate != kept
+
+spec fn mentions(fact: Fact, name: Str) -> Bool {
+  fact.subject == name or fact.property == name or fact.value == name
+}
+
+// What a fact becomes.
+pub fn Merge.apply(self, fact: Fact) -> Fact {
+  claim not mentions(result, @duplicate)
+  claim if not mentions(fact, @duplicate) { result == fact }
+
+  Fact(@rename(fact.subject), @rename(fact.property), @rename(fact.value))
+}
+
+fn Merge.rename(self, name: Str) -> Str {
+  if name == @duplicate { @kept } else { name }
+}
+
+spec fn Merge.are_one(self, a: Str, b: Str) -> Bool {
+  a == b or (a == @duplicate and b == @kept) or (a == @kept and b == @duplicate)
+}
+
+// Two facts collapse exactly when they differ in nothing but which of the two names they use.
+pub proof fn only_duplicates_collapse(merge: Merge, a: Fact, b: Fact) {
+  claim (merge.apply(a) == merge.apply(b))
+    == (merge.are_one(a.subject, b.subject)
+      and merge.are_one(a.property, b.property)
+      and merge.are_one(a.value, b.value))
+}
+
+// The patterns to look up, to find every fact that will match `pattern` once it has been merged.
+pub fn Merge.sources(self, pattern: Pattern) -> List<Pattern> {
+  claim every fact: Fact {
+    if pattern.matches(@apply(fact)) {
+      any source in result { source.matches(fact) }
+    }
+  }
+
+  var sources: List<Pattern> = [pattern]
+  if pattern.subject == @kept {
+    sources += sources.map(each => Pattern { ..each, subject: @duplicate })
+  }
+
+  if pattern.property == @kept {
+    sources += sources.map(each => Pattern { ..each, property: @duplicate })
+  }
+
+  if pattern.value == @kept {
+    sources += sources.map(each => Pattern { ..each, value: @duplicate })
+  }
+
+  sources
+}
+
+// Each name that was merged away, and the name that it now stands for.
+pub type Aliases { pub readonly kept_for: Map<Text, Text> = Map() }
+  // An alias leads straight to a name that is in use, so there are no chains or loops.
+  claim every _, kept in @kept_for { not @kept_for.has(kept) }
+
+pub Aliases is Bytes
+
+pub fn Aliases.new() -> Aliases { Aliases {} }
+
+pub fn Aliases.resolve(self, name: Str) -> Str {
+  claim not @kept_for.has(result)
+
+  @kept_for.get(name) else name
+}
+
+pub fn Aliases.resolve_fact(self, fact: Fact) -> Fact {
+  Fact(@resolve(fact.subject), @resolve(fact.property), @resolve(fact.value))
+}
+
+pub fn Aliases.resolve_pattern(self, pattern: Pattern) -> Pattern {
+  Pattern {
+    subject: @resolve_known(pattern.subject),
+    property: @resolve_known(pattern.property),
+    value: @resolve_known(pattern.value),
+  }
+}
+
+fn Aliases.resolve_known(self, name: Text?) -> Text? { @resolve(try name) }
+
+pub fn Aliases.record(edit self, merge: Merge) {
+  require not @kept_for.has(merge.kept)
+
+  for _, edit kept in @kept_for { kept = merge.rename(kept) }
+  @kept_for[merge.duplicate] = merge.kept
+}
+
+// Returns whether the name was an alias.
+pub fn Aliases.forget(edit self, name: Str) -> Bool { @kept_for.swap_remove(name) is not none }
