@@ -4,6 +4,15 @@ import ./fact { Fact, Pattern }
 
 pub data Merge { duplicate: Text, kept: Text } where duplicate != kept
 
+pub Merge is Bytes
+
+pub Merge is Shown {
+  fn text(self) -> Text { "\"{@duplicate}\" into \"{@kept}\"" }
+}
+
+// How many facts a merge has refiled so far, and how many it has dropped as duplicates.
+pub data Progress { merge: Merge, moved: Int = 0, collapsed: Int = 0 }
+
 spec fn mentions(fact: Fact, name: Str) -> Bool {
   fact.subject == name or fact.property == name or fact.value == name
 }

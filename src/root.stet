@@ -2,6 +2,7 @@
 // it changes them together.
 import bytes { Bytes }
 import crc
+import ./names { Aliases, Progress }
 import ./node { Tree }
 import ./pager { Damage, PageSize }
 import ./space { Space }
@@ -10,6 +11,8 @@ pub data Root {
   page_size: PageSize,
   space: Space = Space {},
   trees: [Tree; 3] = [Tree {}, Tree {}, Tree {}],  // one for each Order
+  aliases: Aliases = Aliases(),
+  unfinished: Progress? = none,
 }
 
 Root is Bytes { is_saved = true }

@@ -2,6 +2,7 @@
 // use, syncs them, and then replaces the root file. So there's nothing to repair after a kill.
 import io
 import ./fact { Fact }
+import ./names { Aliases, Progress }
 import ./node { Tree }
 import ./order { Order, Plan }
 import ./pager { Damage, PageSize, Pager }
@@ -9,7 +10,12 @@ import ./root { Root }
 import ./tree { Flow }
 import ./tree_edit { Action }
 
-pub type Store { pub readonly pages: Pager, trees: [Tree; 3] }
+pub type Store {
+  pub readonly pages: Pager,
+  trees: [Tree; 3],
+  pub aliases: Aliases,
+  pub unfinished: Progress?,  // a merge that has facts left to refile
+}
 
 pub type NoStore {}
 
@@ -47,7 +53,12 @@ pub fn change<T: Owned, E>(folder: Path, work: fn(edit Store) -> T fails E) -> T
 }
 
 fn Store.new(take file: io.File, take saved: Root) -> Store {
-  Store { pages: Pager(file, saved.page_size, saved.space), trees: saved.trees }
+  Store {
+    pages: Pager(file, saved.page_size, saved.space),
+    trees: saved.trees,
+    aliases: saved.aliases,
+    unfinished: saved.unfinished,
+  }
 }
 
 fn lock(folder: Path, shared: Bool) -> io.Lock {
@@ -90,7 +101,14 @@ fn Store.commit(self, folder: Path) {
   claim before io.save(_, _, _) { io.File.sync returned _ }
   claim if succeeds { io.save returned _ }
 
-  changed = Root { page_size: @pages.page_size, space: @pages.space(), trees: @trees }
+  changed = Root {
+    page_size: @pages.page_size,
+    space: @pages.space(),
+    trees: @trees,
+    aliases: @aliases,
+    unfinished: @unfinished,
+  }
+
   @pages.sync()
   io.save(root_path(folder), changed.encode())
 }

@@ -1,0 +1,94 @@
+// Carries out a merge in steps. Each step is one change to the store, and the facts that are still
+// filed under the duplicate are its list of what's left to do.
+import ./fact { Fact }
+import ./names { Merge, Progress }
+import ./order { Order, Plan }
+import ./store { Store }
+
+pub type Refusal = same_name | unknown_name(Text) | merged_before(Merge) | busy(Merge)
+
+pub fn Refusal.message(self) -> Text {
+  match self {
+    :same_name => "a name can't be merged into itself"
+    :unknown_name(name) => "no fact has the name \"{name}\""
+    :merged_before(merge) => "there has already been a merge of {merge}"
+    :busy(merge) => "the merge of {merge} is unfinished: resume it first"
+  }
+}
+
+pub type Stage = unfinished(Progress) | finished(Progress) | nothing_to_do
+
+// Records the merge, and moves no facts yet. It's safe to ask for the same merge again.
+pub fn begin(edit store: Store, duplicate: Str, target: Str) -> Stage {
+  if duplicate == target { fail Refusal.same_name }
+
+  kept: Text = store.aliases.resolve(target)
+  if kept == duplicate {
+    fail Refusal.merged_before(Merge { duplicate: target, kept })
+  }
+
+  merge = Merge { duplicate, kept }
+  if store.aliases.kept_for.get(duplicate) is some(earlier) {
+    if earlier != kept {
+      fail Refusal.merged_before(Merge { duplicate, kept: earlier })
+    }
+
+    return stage_of(store, merge)
+  }
+
+  if store.unfinished is some(other) { fail Refusal.busy(other.merge) }
+  for name in [merge.duplicate, merge.kept] {
+    if filed_under(store, name, limit: 1).is_empty() { fail Refusal.unknown_name(name) }
+  }
+
+  store.aliases.record(merge)
+  store.unfinished = Progress { merge }
+  stage_of(store, merge)
+}
+
+fn stage_of(store: Store, merge: Merge) -> Stage {
+  if store.unfinished is some(progress) and progress.merge == merge {
+    :unfinished(progress)
+  } else {
+    :nothing_to_do
+  }
+}
+
+pub type StepSize = Int where it >= 1
+
+// Refiles up to `size` facts. Another run may have finished the merge since this one's last step.
+pub fn step(edit store: Store, merge: Merge, size: StepSize) -> Stage {
+  :unfinished(before) = stage_of(store, merge) else return :nothing_to_do
+
+  facts = filed_under(store, merge.duplicate, limit: size)
+  removed = store.apply(:remove, facts)
+  moved = store.apply(:add, facts.map(fact => merge.apply(fact)))
+
+  progress = Progress {
+    merge,
+    moved: before.moved + moved,
+    collapsed: before.collapsed + removed - moved,
+  }
+
+  if filed_under(store, merge.duplicate, limit: 1).is_empty() {
+    store.unfinished = none
+    return :finished(progress)
+  }
+
+  store.unfinished = progress
+  :unfinished(progress)
+}
+
+// The stored facts that have `name` as any of their parts. Each part leads one of the orders.
+pub fn filed_under(store: Store, name: Str, limit: StepSize? = none) -> List<Fact> {
+  var facts = Set<Fact>()
+  for order in Order.all {
+    store.scan(Plan { order, prefix: [name] }, fact => {
+      if limit is some(most) and facts.size == most { return :stop }
+      facts.add(fact)
+      :go_on
+    })
+  }
+
+  facts.keys()
+}
