@@ -1,21 +1,84 @@
-// The facts as volunteers see them.
+// The facts as volunteers see them. An alias stands for its kept name, and a merge shows as
+// complete from the moment that it begins, however many of its steps are left.
 import ./fact { Fact, Part, Pattern }
-import ./order
+import ./merging
+import ./names { Merge }
+import ./order { Plan }
 import ./store { Store }
 
-// Visits each matching fact once, sorted by the order that the pattern's plan names.
-pub fn find(store: Store, pattern: Pattern, visit: fn(Fact)) {
-  store.scan(order.plan(pattern), found => {
-    visit(found)
-    :go_on
-  })
+// Returns how many of the facts were new.
+pub fn add(edit store: Store, take facts: List<Fact>) -> Int {
+  for edit fact in facts { fact = store.aliases.resolve_fact(fact) }
+  if store.unfinished?.merge is some(merge) {
+    to_come = Set.of(merging.filed_under(store, merge.duplicate).map(fact => merge.apply(fact)))
+    facts.retain(fact => not to_come.has(fact))
+  }
+
+  store.apply(:add, facts)
 }
 
-pub fn count(store: Store, pattern: Pattern) -> Int { store.count(order.plan(pattern)) }
+// Returns whether the fact was there.
+pub fn remove(edit store: Store, fact: Fact) -> Bool {
+  resolved = store.aliases.resolve_fact(fact)
+  var copies: List<Fact> = [resolved]
+  if store.unfinished?.merge is some(merge) {
+    // A copy that was left under the duplicate would come back in a later step.
+    exactly = Pattern {
+      subject: resolved.subject,
+      property: resolved.property,
+      value: resolved.value,
+    }
+
+    copies = stored_sources(store, merge, exactly)
+  }
+
+  store.apply(:remove, copies) > 0
+}
+
+// Visits each matching fact once, sorted by the order that the pattern's plan names.
+pub fn find(store: Store, asked: Pattern, visit: fn(Fact)) {
+  pattern = store.aliases.resolve_pattern(asked)
+  plan = order.plan(pattern)
+  merge = store.unfinished?.merge else return scan_all(store, plan, visit)
+
+  merged = stored_sources(store, merge, pattern).map(fact => merge.apply(fact))
+  var filings = merged.map(fact => plan.order.filing(fact))
+  filings.sort()
+  filings.dedup()
+  for filing in filings { visit(plan.order.fact(filing)) }
+}
+
+pub fn count(store: Store, pattern: Pattern) -> Int {
+  if store.unfinished is none {
+    return store.count(order.plan(store.aliases.resolve_pattern(pattern)))
+  }
+
+  // The stored counts still include the duplicates that the merge will collapse.
+  var total = 0
+  find(store, pattern, _ => total += 1)
+  total
+}
 
 // How many of the matching facts have each name as their `part`, commonest first.
 pub fn tally(store: Store, pattern: Pattern, part: Part) -> List<(Text, Int)> {
   var counts = Map<Text, Int>()
   find(store, pattern, found => counts.increment(found.get(part)))
   counts.map((name, total) => (name, total)).sorted_by(((name, total)) => (-total, name[..]))
+}
+
+// The stored facts that will match `pattern` when the merge has finished.
+fn stored_sources(store: Store, merge: Merge, pattern: Pattern) -> List<Fact> {
+  var facts = List<Fact>()
+  for source in merge.sources(pattern) {
+    scan_all(store, order.plan(source), fact => facts.push(fact))
+  }
+
+  facts
+}
+
+fn scan_all(store: Store, plan: Plan, visit: fn(Fact)) {
+  store.scan(plan, fact => {
+    visit(fact)
+    :go_on
+  })
 }

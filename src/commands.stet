@@ -11,14 +11,15 @@ pub fn init(folder: Path) -> Text {
   "the store is ready\n"
 }
 
-pub fn add(folder: Path, facts: [Fact]) -> Text {
-  added = change(folder, (edit store) => store.apply(:add, facts))
-  "{added} added, {facts.size - added} already known\n"
+pub fn add(folder: Path, take facts: List<Fact>) -> Text {
+  given = facts.size
+  added = change(folder, (edit store) => catalog.add(edit store, replace(edit facts, [])))
+  "{added} added, {given - added} already known\n"
 }
 
 pub fn remove(folder: Path, fact: Fact) -> Text {
-  removed = change(folder, (edit store) => store.apply(:remove, [fact]))
-  "{removed} removed\n"
+  was_there = change(folder, (edit store) => catalog.remove(edit store, fact))
+  "{Int(was_there)} removed\n"
 }
 
 pub fn find(folder: Path, pattern: Pattern) -> Text {

@@ -1,0 +1,105 @@
+// Compares the engine with a plain set of facts, in which a merge happens all at once.
+import random
+import system { FakeDisk }
+import ./audit
+import ./store { change, create, view }
+
+with Fs, Disk, FileInfo, FileControl = FakeDisk.new()
+
+// With so few names, most steps meet an earlier one's facts, or a name that has been merged.
+const words: List<Text> = [
+  "a",
+  "ab",
+  "b",
+  "c",
+  "library with a name that is longer than a whole page of this store",
+]
+
+data Model {
+  facts: Set<[Int; 3]> = Set(),
+  meaning: [Int; 5] = [0, 1, 2, 3, 4],  // the word that each word stands for
+}
+
+fn Model.meant(self, parts: [Int; 3]) -> [Int; 3] {
+  [@meaning[parts[0]], @meaning[parts[1]], @meaning[parts[2]]]
+}
+
+fn Model.allows_merge(self, duplicate: Int, target: Int) -> Bool {
+  duplicate != @meaning[target]
+    and [duplicate, @meaning[target]].all(word => @facts.any(parts => parts.has(word)))
+}
+
+fn Model.merge(edit self, duplicate: Int, target: Int) {
+  kept = @meaning[target]
+  for edit word in @meaning {
+    if word == duplicate { word = kept }
+  }
+
+  @facts = Set.of(@facts.map(parts => @meant(parts)))
+}
+
+fn Model.find(self, known: [Int?]) -> Set<Fact> {
+  var found = Set<Fact>()
+  for parts in @facts {
+    if [0, 1, 2].all(at => known[at] is not some(word) or @meaning[word] == parts[at]) {
+      found.add(fact_of(parts))
+    }
+  }
+
+  found
+}
+
+fn fact_of(parts: [Int; 3]) -> Fact { Fact(words[parts[0]], words[parts[1]], words[parts[2]]) }
+fn word_at(index: Int?) -> Text? { words[try index] }
+fn random_parts(edit rng: random.Rng) -> [Int; 3] { [rng.below(5), rng.below(5), rng.below(5)] }
+
+// Looks up each combination of these parts.
+fn expect_same_answers(store: Store, model: Model, parts: [Int; 3]) {
+  audit.check(store)
+  for mask in 0..8 {
+    known: List<Int?> =
+      List.filled_by(3, at => if ((mask >> at) & 1) == 1 { some(parts[at]) } else { none })
+    pattern = Pattern {
+      subject: word_at(known[0]),
+      property: word_at(known[1]),
+      value: word_at(known[2]),
+    }
+
+    var found = List<Fact>()
+    find(store, pattern, fact => found.push(fact))
+    expected = model.find(known)
+    expect Set.of(found) == expected and found.size == expected.size
+    expect count(store, pattern) == expected.size
+  }
+}
+
+fn take_random_step(edit store: Store, edit model: Model, edit rng: random.Rng) {
+  parts = random_parts(edit rng)
+  match rng.below(3) {
+    0 => {
+      batch = List.filled_by(rng.below(30), _ => random_parts(edit rng))
+      size_before = model.facts.size
+      for added in batch { model.facts.add(model.meant(added)) }
+      expect add(edit store, batch.map(fact_of)) == model.facts.size - size_before
+    }
+    1 => {
+      expect remove(edit store, fact_of(parts)) == model.facts.has(model.meant(parts))
+      model.facts.swap_remove(model.meant(parts))
+    }
+    else => if store.unfinished is some(progress) {
+      _ = merging.step(edit store, progress.merge, 1 + rng.below(15))
+    } else if model.allows_merge(parts[0], parts[1]) {
+      expect merging.begin(edit store, words[parts[0]], words[parts[1]]) is :unfinished(_)
+      model.merge(parts[0], parts[1])
+    }
+  }
+}
+
+test "every lookup agrees with the model, before, during and after merges" (seed: u64) {
+  var rng = random.new(seed), model = Model {}
+  create("db", page_size: 64)
+  for _ in 0..20 {
+    change("db", (edit store) => take_random_step(edit store, edit model, edit rng))
+    view("db", store => expect_same_answers(store, model, random_parts(edit rng)))
+  }
+}
