@@ -66,6 +66,26 @@ pub fn tally(store: Store, pattern: Pattern, part: Part) -> List<(Text, Int)> {
   counts.map((name, total) => (name, total)).sorted_by(((name, total)) => (-total, name[..]))
 }
 
+// Visits each fact whose subject has another value for the same property.
+pub fn conflicts(store: Store, subject: Text?, visit: fn(Fact)) {
+  var previous: Fact? = none, is_in_conflict = false
+
+  // This pattern is read in the order spv, where such facts are neighbors.
+  find(store, Pattern { subject }, fact => {
+    if previous is some(rival)
+        and rival.subject == fact.subject
+        and rival.property == fact.property {
+      if not is_in_conflict { visit(rival) }
+      visit(fact)
+      is_in_conflict = true
+    } else {
+      is_in_conflict = false
+    }
+
+    previous = fact
+  })
+}
+
 // The stored facts that will match `pattern` when the merge has finished.
 fn stored_sources(store: Store, merge: Merge, pattern: Pattern) -> List<Fact> {
   var facts = List<Fact>()

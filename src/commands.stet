@@ -37,6 +37,12 @@ pub fn tally(folder: Path, pattern: Pattern, part: Part) -> Text {
   totals.map(((name, total)) => "{total}\t{name}\n").join("")
 }
 
+pub fn conflicts(folder: Path, subject: Text?) -> Text {
+  var output = ""
+  view(folder, store => catalog.conflicts(store, subject, fact => add_line(edit output, fact)))
+  output
+}
+
 pub fn explain(pattern: Pattern) -> Text {
   plan = order.plan(pattern)
   "order {plan.order.name}: {(plan.prefix + ["*", "*", "*"])[..3].join(" > ")}\n"

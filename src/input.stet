@@ -31,7 +31,7 @@ pub fn pattern(subject: Text?, property: Text?, value: Text?) -> Pattern {
   Pattern { subject: known_name(subject), property: known_name(property), value: known_name(value) }
 }
 
-fn known_name(typed: Text?) -> Text? { name(try typed) }
+pub fn known_name(typed: Text?) -> Text? { name(try typed) }
 
 // Reads a fact from each line that isn't blank.
 pub fn read_facts(take reader: io.Reader) -> List<Fact> {

@@ -21,6 +21,7 @@ type Command =
   | find(Known)  // print the facts that have the given parts
   | count(Known)  // count the facts that have the given parts
   | tally(part: Part, Known)  // count them for each subject, property or value
+  | conflicts(subject: Text?)  // print the facts that give one property several values
   | explain(Known)  // say which order a lookup reads
   | check  // read the whole store, and compare its three orders
 
@@ -56,6 +57,7 @@ fn run(folder: Path, command: Command) -> Text {
     :find(known) => commands.find(folder, known.pattern())
     :count(known) => commands.count(folder, known.pattern())
     :tally(part, known) => commands.tally(folder, known.pattern(), part)
+    :conflicts(subject) => commands.conflicts(folder, input.known_name(subject))
     :explain(known) => commands.explain(known.pattern())
     :check => commands.check(folder)
   }

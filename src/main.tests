@@ -50,6 +50,19 @@ test "a fact is kept once, and can be removed" with scenarios {
   })
 }
 
+test "conflicts are the properties that have several values" with scenarios {
+  with_store(() => {
+    expect facts("conflicts") == ""
+    for fact in ["market ramp yes", "market ramp steep", "library ramp no"] {
+      _ = facts("add {fact}")
+    }
+
+    at_market = "market\tramp\tno\nmarket\tramp\tsteep\nmarket\tramp\tyes\n"
+    expect facts("conflicts market") == at_market
+    expect facts("conflicts") == "library\tramp\tno\nlibrary\tramp\tyes\n{at_market}"
+  })
+}
+
 test "an import reads what find prints, and what a spreadsheet saves" with scenarios {
   with_store(() => {
     expect run_command("db import -", input: facts("find")).stdout == "0 added, 4 already known\n"
