@@ -1,8 +1,12 @@
 // What each command does. A command returns its output, to be printed once the store is unlocked,
 // so that someone paging through an answer doesn't hold up everyone else.
+import cli
+import tasks
 import ./audit
 import ./catalog
 import ./fact { Fact, Part, Pattern }
+import ./merging { Stage, StepSize }
+import ./names { Progress }
 import ./order
 import ./store { change, create, view }
 
@@ -46,6 +50,79 @@ pub fn conflicts(folder: Path, subject: Text?) -> Text {
 pub fn explain(pattern: Pattern) -> Text {
   plan = order.plan(pattern)
   "order {plan.order.name}: {(plan.prefix + ["*", "*", "*"])[..3].join(" > ")}\n"
+}
+
+pub data Pace {
+  steps: Size?,                // pause after this many steps
+  step_size: StepSize = 1000,  // facts to refile in each step
+}
+
+pub Pace is cli.Cli
+
+// A waiting command tries the lock about every millisecond, so this lets it in.
+const pause_between_steps = 2ms
+
+pub fn merge(folder: Path, duplicate: Str, kept: Str, pace: Pace) -> Text {
+  take_steps(
+    folder,
+    change(folder, (edit store) => merging.begin(edit store, duplicate, kept)),
+    pace,
+  )
+}
+
+pub fn resume(folder: Path, pace: Pace) -> Text {
+  // This is a change so that it also makes durable a last step whose run was killed.
+  stage = change(folder, (edit store) => {
+    if store.unfinished is some(progress) {
+      Stage.unfinished(progress)
+    } else {
+      Stage.nothing_to_do
+    }
+  })
+
+  take_steps(folder, stage, pace)
+}
+
+fn take_steps(folder: Path, take stage: Stage, pace: Pace) -> Text {
+  var taken = 0
+  while stage is :unfinished(progress) and pace.steps != taken {
+    if taken > 0 { _ = tasks.sleep(pause_between_steps) }
+    stage = change(folder, (edit store) => merging.step(edit store, progress.merge, pace.step_size))
+    taken += 1
+  }
+
+  match stage {
+    :unfinished(progress) => "still merging {describe(progress)}\n"
+    :finished(progress) => {
+      rivals = conflicts(folder, progress.merge.kept)
+      heading = if rivals.is_empty() { "" } else { "these facts conflict:\n" }
+      "merged {describe(progress)}\n{heading}{rivals}"
+    }
+    :nothing_to_do => "nothing is left to merge\n"
+  }
+}
+
+fn describe(progress: Progress) -> Text {
+  "{progress.merge}: {progress.moved} moved, {progress.collapsed} collapsed"
+}
+
+pub fn merges(folder: Path) -> Text {
+  view(folder, store => {
+    store.aliases.kept_for
+      .map((duplicate, kept) => {
+        if store.unfinished is some(progress) and progress.merge.duplicate == duplicate {
+          "still merging {describe(progress)}\n"
+        } else {
+          "\"{duplicate}\" is now \"{kept}\"\n"
+        }
+      })
+      .join("")
+  })
+}
+
+pub fn unalias(folder: Path, name: Str) -> Text {
+  was_alias = change(folder, (edit store) => merging.unalias(edit store, name))
+  if was_alias { "\"{name}\" is free to use again\n" } else { "\"{name}\" isn't an alias\n" }
 }
 
 pub fn check(folder: Path) -> Text {

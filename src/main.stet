@@ -2,9 +2,10 @@
 import cli
 import io
 import system
-import ./commands
+import ./commands { Pace }
 import ./fact { Part, Pattern }
 import ./input
+import ./merging
 import ./pager
 import ./store
 
@@ -23,6 +24,10 @@ type Command =
   | tally(part: Part, Known)  // count them for each subject, property or value
   | conflicts(subject: Text?)  // print the facts that give one property several values
   | explain(Known)  // say which order a lookup reads
+  | merge(duplicate: Text, kept: Text, Pace)  // replace one name with another everywhere
+  | resume(Pace)  // go on with an unfinished merge
+  | merges  // list the merged names, and any unfinished merge
+  | unalias(name: Text)  // free a merged name to be used again
   | check  // read the whole store, and compare its three orders
 
 Command is cli.Cli { import_file as "import" }
@@ -59,6 +64,11 @@ fn run(folder: Path, command: Command) -> Text {
     :tally(part, known) => commands.tally(folder, known.pattern(), part)
     :conflicts(subject) => commands.conflicts(folder, input.known_name(subject))
     :explain(known) => commands.explain(known.pattern())
+    :merge(duplicate, kept, pace) =>
+      commands.merge(folder, input.name(duplicate), input.name(kept), pace)
+    :resume(pace) => commands.resume(folder, pace)
+    :merges => commands.merges(folder)
+    :unalias(name) => commands.unalias(folder, input.name(name))
     :check => commands.check(folder)
   }
 }
@@ -73,6 +83,7 @@ fn main() -> u8 {
     return match failure {
       store.NoStore(_) =>
         report(:refused, "there's no store in {options.folder}: make one with init")
+      merging.Refusal(refusal) => report(:refused, refusal.message())
       input.Problem(problem) => report(:bad_input, problem.message)
       input.BadLine(line) => report(:bad_input, "line {line.number}: {line.problem.message}")
       io.Error(error) => report(:file_error, "{error}")

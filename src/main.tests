@@ -1,6 +1,7 @@
 // These tests run the real main on a simulated machine.
+import tasks
 import server/scenarios {
-  CommandResult, check_all_or_nothing, check_concurrent, run_command, write_file,
+  CommandResult, check_all_or_nothing, check_concurrent, power_loss, run_command, write_file,
 }
 
 // Runs a command that has to succeed, on the store in db.
@@ -132,5 +133,94 @@ test "whatever fails, an import is whole or not at all" with scenarios {
     check_all_or_nothing("db import survey", reads: [
       "db find", "db find -p ramp", "db find -v yes",
     ])
+  })
+}
+
+fn with_duplicate(scene: fn()) {
+  with_store(() => {
+    write_file("survey", "libary\tramp\tyes\nlibary\tlift\tyes\nclinic\tnear\tlibary\n")
+    _ = facts("import survey")
+    scene()
+  })
+}
+
+const merged_facts = "clinic\tnear\tlibrary\nclinic\tramp\tyes\n"
+  + "library\tlift\tno\nlibrary\tlift\tyes\nlibrary\tramp\tyes\nmarket\tramp\tno\n"
+
+fn expect_merged() {
+  expect facts("find") == merged_facts
+  expect facts("check") == "ok: all three orders hold the same 6 facts\n"
+  expect facts("merges") == "\"libary\" is now \"library\"\n"
+}
+
+test "a merge is paused and resumed, and reports its conflicts" with scenarios {
+  with_duplicate(() => {
+    paused = "still merging \"libary\" into \"library\": 1 moved, 0 collapsed\n"
+    expect facts("merge libary library --steps 1 --step-size 1") == paused
+    expect facts("merges") == paused
+    expect facts("find") == merged_facts and facts("count") == "6\n"
+
+    busy = failure(1, `the merge of "libary" into "library" is unfinished: resume it first`)
+    expect run_command("db merge clinic market") == busy
+    expect run_command("db unalias libary") == busy
+
+    expect facts("resume")
+      == "merged \"libary\" into \"library\": 2 moved, 1 collapsed\n"
+        + "these facts conflict:\nlibrary\tlift\tno\nlibrary\tlift\tyes\n"
+    expect facts("resume") == "nothing is left to merge\n"
+    expect_merged()
+  })
+}
+
+test "a merged name stands for the kept one until it's freed" with scenarios {
+  with_duplicate(() => {
+    _ = facts("merge libary library")
+    expect facts("import survey") == "0 added, 3 already known\n"
+    expect facts("find -v libary") == "clinic\tnear\tlibrary\n"
+
+    expect facts("unalias libary") == "\"libary\" is free to use again\n"
+    expect facts("unalias libary") == "\"libary\" isn't an alias\n"
+    _ = facts("add libary ramp no")
+    expect facts("find -s libary") == "libary\tramp\tno\n"
+  })
+}
+
+test "whatever fails in a merge, the orders agree, and it ends the same" with scenarios {
+  with_duplicate(() => {
+    before = facts("find")
+    outcome = simulate(() => run_command("db merge libary library --step-size 2"))
+    _ = facts("check")
+    expect facts("find") == merged_facts or (outcome.exit_code != 0 and facts("find") == before)
+
+    _ = facts("merge libary library")
+    power_loss()
+    expect_merged()
+  })
+}
+
+table BesideMerge | arguments: Str {
+  add             | "db add libary toilet no"
+  remove          | "db remove library ramp yes"
+  find            | "db find"
+}
+
+test "a command between a merge's steps sees it as whole" (other: BesideMerge) with scenarios {
+  with_duplicate(() => {
+    _ = facts("merge libary library --steps 0")
+    outcomes = simulate(only: [], () => {
+      tasks.map(
+        ["db resume --step-size 1", other.arguments, "db resume --step-size 1"],
+        arguments => run_command(arguments),
+      )
+    })
+
+    expect outcomes.all(outcome => outcome.exit_code == 0)
+    match other {
+      :add => expect facts("remove library toilet no") == "1 removed\n"
+      :remove => expect facts("add library ramp yes") == "1 added, 0 already known\n"
+      :find => expect outcomes[1].stdout == merged_facts
+    }
+
+    expect_merged()
   })
 }

@@ -79,6 +79,13 @@ pub fn step(edit store: Store, merge: Merge, size: StepSize) -> Stage {
   :unfinished(progress)
 }
 
+// Frees a merged name for another place, and returns whether it was an alias. No facts move back.
+pub fn unalias(edit store: Store, name: Str) -> Bool {
+  if store.unfinished?.merge is some(merge) and merge.duplicate == name { fail Refusal.busy(merge) }
+
+  store.aliases.forget(name)
+}
+
 // The stored facts that have `name` as any of their parts. Each part leads one of the orders.
 pub fn filed_under(store: Store, name: Str, limit: StepSize? = none) -> List<Fact> {
   var facts = Set<Fact>()
