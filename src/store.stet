@@ -127,8 +127,7 @@ pub fn Store.scan(self, plan: Plan, visit: fn(Fact) -> Flow) {
 pub fn Store.apply(edit self, action: Action, facts: [Fact]) -> Int {
   count_before = @tree(:spv).count
   for order in Order.all {
-    var filings = facts.map(fact => order.filing(fact))
-    filings.sort()
+    filings = facts.map(fact => order.filing(fact))
     @trees[Int(order)] = tree_edit.apply(edit @pages, @trees[Int(order)], action, filings)
   }
 

@@ -1,4 +1,4 @@
-// Adds filings to a nested tree, or removes them, a sorted batch at a time. Each node that changes
+// Adds filings to a nested tree, or removes them, a batch at a time. Each node that changes
 // is written once, to new pages, so the old tree stays whole.
 import ./node { Entry, Node, Tree }
 import ./order { Filing }
@@ -7,12 +7,24 @@ import ./tree { load, parts_per_fact }
 
 pub type Action = add | remove
 
-// Returns the changed tree. `filings` must be sorted, and may have repeats.
-pub fn apply(edit pages: Pager, before: Tree, action: Action, filings: [Filing]) -> Tree {
-  require filings.is_sorted()
-
-  if filings.is_empty() { return before }
+// Returns the changed tree. `filings` may have repeats.
+pub fn apply(edit pages: Pager, before: Tree, action: Action, take filings: List<Filing>) -> Tree {
+  sort_from(edit filings, 0)
   edit_tree(edit pages, before, Batch { action, filings, depth: 0 })
+}
+
+// Sorting by one part at a time is much faster than comparing whole filings.
+fn sort_from(edit filings: [Filing], depth: Int) {
+  if depth == parts_per_fact or filings.size < 2 { return }
+
+  filings.sort_by(filing => filing[depth])
+  var start = 0
+  for end in 1..=filings.size {
+    if end == filings.size or filings[end][depth] != filings[start][depth] {
+      sort_from(edit filings[start..end], depth + 1)
+      start = end
+    }
+  }
 }
 
 // Sorted filings that share their first `depth` parts.

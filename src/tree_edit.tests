@@ -18,7 +18,7 @@ fn Sample.apply(edit self, action: Action, rows: [Row]) {
   var filings = List<Filing>()
   for row in rows { filings.push([row[0], row[1], row[2]]) }
   @pages = Pager(io.open_to_write("pages"), @pages.page_size, @pages.space())
-  @root = apply(edit @pages, @root, action, filings.sorted())
+  @root = apply(edit @pages, @root, action, filings)
 }
 
 fn Sample.rows(self, root: Tree, prefix: [Text] = []) -> List<Row> {
