@@ -76,6 +76,27 @@ test "after a power cut at any moment, all orders have the old facts or all have
   if moment == last_moment { expect was_reported }  // So no moment was left out.
 }
 
+test "a change that follows a failed one survives a power cut, or is lost whole" {
+  create("db")
+  _ = apply(:add, survey(0, 60))
+
+  // The failure may leave a root that isn't durable, or pages that their sync didn't save.
+  Fs.failing_changes = [each(0..14)]
+  _ = apply(:add, survey(60, 1)) catch _ {}
+  Fs.failing_changes = []
+  before = saved_facts()
+  after = before.union(Set.of(survey(61, 1)))
+
+  Disk.power_loss_after = each(0..16)
+  var was_reported = true
+  _ = apply(:add, survey(61, 1)) catch _ { was_reported = false }
+  Disk.restart(each(0..2))
+
+  facts = saved_facts()
+  expect facts == after
+    or (not was_reported and (facts == before or facts == Set.of(survey(0, 60))))
+}
+
 test "a change to any byte of the root file is noticed" {
   create("db")
   _ = apply(:add, survey(0, 2))
