@@ -9,6 +9,16 @@ import ./merging
 import ./pager
 import ./store
 
+// No command has a way to write that gets around the claims on `write_page` and `commit`.
+claim never uses files except [
+  files.read,
+  io.lock,
+  store.create,
+  store.begin_change,
+  store.Store.commit,
+  pager.Pager.write_page,
+]
+
 // Keeps facts about buildings in the folder STORE. A fact has a subject, a property and a value.
 data Options { folder: cli.File, command: Command }
 
