@@ -9,6 +9,8 @@ import ./store { Store }
 import ./tree { load, parts_per_fact }
 
 pub fn check(store: Store) {
+  store.pages.check_size()
+
   space = store.pages.space()
   var seen = BitSet()
   mark_pages(edit seen, space.free)

@@ -1,7 +1,8 @@
 // These tests run the real main on a simulated machine.
 import tasks
 import server/scenarios {
-  CommandResult, check_all_or_nothing, check_concurrent, power_loss, run_command, write_file,
+  CommandResult, check_all_or_nothing, check_concurrent, power_loss, read_file_bytes, run_command,
+  write_file,
 }
 
 // Runs a command that has to succeed, on the store in db.
@@ -133,6 +134,26 @@ test "whatever fails, an import is whole or not at all" with scenarios {
     check_all_or_nothing("db import survey", reads: [
       "db find", "db find -p ramp", "db find -v yes",
     ])
+  })
+}
+
+test "a damaged page gives no answer" with scenarios {
+  with_store(() => {
+    expect run_command("db import -", input: large_survey()).exit_code == 0
+    pages = read_file_bytes("db/facts.pages") else panic("init makes this file")
+    write_file("db/facts.pages", pages.replace("number 0", "number O"))
+    expect run_command(each("db find", "db check", "db add a b c"))
+      == failure(4, "the store is damaged: the checksum of pages [0] is wrong")
+  })
+}
+
+test "check reports a file that has lost only free pages, since a change would refuse it"
+    with scenarios {
+  with_store(() => {
+    for verb in ["add", "remove"] { _ = facts("{verb} library notes {"x".repeat(5000)}") }
+    write_file("db/facts.pages", "")
+    expect run_command("db check")
+      == failure(4, "the store is damaged: the file of pages is cut short")
   })
 }
 

@@ -18,6 +18,12 @@ pub fn Pager.new(take file: io.File, page_size: PageSize, take saved: Space) -> 
   Pager { file, page_size, allocator: Allocator(saved) }
 }
 
+pub fn Pager.check_size(self) {
+  if @file.size() < Int(@allocator.saved.page_count) * @page_size {
+    fail Damage { problem: "the file of pages is cut short" }
+  }
+}
+
 pub fn Pager.read(self, extent: Extent) -> List<u8> {
   var contents = List<u8>()
   for page in extent.pages {

@@ -86,12 +86,13 @@ fn begin_change(folder: Path) -> Store {
 
   file = io.open_to_write(pages_path(folder), create: false)
   saved_size = Int(saved.space.page_count) * saved.page_size
-  if file.size() < saved_size { fail Damage { problem: "the file of pages is cut short" } }
 
   // Drop what an unfinished change added. If its sync failed, writing there again wouldn't last.
   if file.size() > saved_size { file.resize(saved_size) }
 
-  Store(file, saved)
+  store = Store(file, saved)
+  store.pages.check_size()
+  store
 }
 
 fn Store.commit(self, folder: Path) {
