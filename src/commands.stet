@@ -47,8 +47,8 @@ pub fn conflicts(folder: Path, subject: Text?) -> Text {
   output
 }
 
-pub fn explain(pattern: Pattern) -> Text {
-  plan = order.plan(pattern)
+pub fn explain(folder: Path, pattern: Pattern) -> Text {
+  plan = view(folder, store => order.plan(store.aliases.resolve_pattern(pattern)))
   "order {plan.order.name}: {(plan.prefix + ["*", "*", "*"])[..3].join(" > ")}\n"
 }
 

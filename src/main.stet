@@ -73,7 +73,7 @@ fn run(folder: Path, command: Command) -> Text {
     :count(known) => commands.count(folder, known.pattern())
     :tally(part, known) => commands.tally(folder, known.pattern(), part)
     :conflicts(subject) => commands.conflicts(folder, input.known_name(subject))
-    :explain(known) => commands.explain(known.pattern())
+    :explain(known) => commands.explain(folder, known.pattern())
     :merge(duplicate, kept, pace) =>
       commands.merge(folder, input.name(duplicate), input.name(kept), pace)
     :resume(pace) => commands.resume(folder, pace)

@@ -198,6 +198,7 @@ test "a merged name stands for the kept one until it's freed" with scenarios {
     _ = facts("merge libary library")
     expect facts("import survey") == "0 added, 3 already known\n"
     expect facts("find -v libary") == "clinic\tnear\tlibrary\n"
+    expect facts("explain -v libary") == "order vsp: library > * > *\n"
 
     expect facts("unalias libary") == "\"libary\" is free to use again\n"
     expect facts("unalias libary") == "\"libary\" isn't an alias\n"
