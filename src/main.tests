@@ -207,6 +207,17 @@ test "a merged name stands for the kept one until it's freed" with scenarios {
   })
 }
 
+test "a merge says why it's refused" with scenarios {
+  with_store(() => {
+    expect run_command("db merge clinic clinic") == failure(1, "a name can't be merged into itself")
+    expect run_command("db merge clinic school") == failure(1, `no fact has the name "school"`)
+    expect facts("merge clinic library")
+      == "merged \"clinic\" into \"library\": 0 moved, 1 collapsed\n"
+    expect run_command("db merge clinic market")
+      == failure(1, `there has already been a merge of "clinic" into "library"`)
+  })
+}
+
 test "whatever fails in a merge, the orders agree, and it ends the same" with scenarios {
   with_duplicate(() => {
     before = facts("find")
