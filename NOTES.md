@@ -18,3 +18,19 @@
    disagree all stay visible.
 5. However often a merge is stopped and resumed, it ends the same, with no fact under the old name.
 6. A damaged file is reported, and never read as if it held other facts.
+
+## Other rules
+- Parts are trimmed and put in Unicode's form NFC. Case counts, so "Ramp" and "ramp" are two names
+  until they're merged.
+- A part can be any length. It can't be blank, or have a tab, a line break, another control character
+  or a mark that changes the direction of text.
+- Only `init` makes a store, so a mistyped folder doesn't start a second one. It leaves an existing
+  store as it is.
+- Adding a fact that's there, or removing one that isn't, succeeds and says so.
+- An import skips blank lines. If any other line is bad, it adds nothing.
+- Facts are listed in the order that the lookup reads, sorted by their bytes.
+- A merge is refused if either name is in no fact, if the duplicate was already merged into something
+  else, or if another merge is unfinished. Asking for the same merge again resumes it.
+- A merge can't be undone. `unalias` frees the old name once its merge has finished, and moves no facts.
+- A merge ends by listing the conflicts whose subject is the kept name. `conflicts` lists them all.
+- Lookups run side by side. A change waits for its turn, with no time limit.
