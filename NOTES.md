@@ -25,7 +25,8 @@
 - A part can be any length. It can't be blank, or have a tab, a line break, another control character
   or a mark that changes the direction of text.
 - Only `init` makes a store, so a mistyped folder doesn't start a second one. It leaves an existing
-  store as it is.
+  store as it is, and reports it as damaged if its root is bad, or its file of pages is missing or
+  cut short. Only `check` reads every page.
 - Adding a fact that's there, or removing one that isn't, succeeds and says so.
 - An import skips blank lines. If any other line is bad, it adds nothing.
 - Facts are listed in the order that the lookup reads, sorted by their bytes.

@@ -1,8 +1,8 @@
 // These tests run the real main on a simulated machine.
 import tasks
 import server/scenarios {
-  CommandResult, check_all_or_nothing, check_concurrent, power_loss, read_file_bytes, run_command,
-  write_file,
+  CommandResult, check_all_or_nothing, check_concurrent, main_host, power_loss, read_file_bytes,
+  run_command, write_file,
 }
 
 // Runs a command that has to succeed, on the store in db.
@@ -152,8 +152,41 @@ test "check reports a file that has lost only free pages, since a change would r
   with_store(() => {
     for verb in ["add", "remove"] { _ = facts("{verb} library notes {"x".repeat(5000)}") }
     write_file("db/facts.pages", "")
-    expect run_command("db check")
+    expect run_command(each("db check", "db init"))
       == failure(4, "the store is damaged: the file of pages is cut short")
+  })
+}
+
+const every_command: List<Text> = [
+  "init",
+  "add a b c",
+  "import -",
+  "remove a b c",
+  "find",
+  "count",
+  "tally value",
+  "conflicts",
+  "explain",
+  "merge clinic library",
+  "resume",
+  "merges",
+  "unalias a",
+  "check",
+]
+
+test "every command reports a file that was deleted, and doesn't make a new one" with scenarios {
+  with_store(() => {
+    expect run_command("db import -", input: large_survey()).exit_code == 0
+    (path, problem) = each(
+      ("db/facts.pages", "the file of pages is missing"),
+      ("db/facts.root", "the root file is missing"),
+    )
+    main_host().edit_disk(disk => { _ = disk.files.swap_remove(path) })
+    for command in every_command {
+      expect run_command("db {command}") == failure(4, "the store is damaged: {problem}")
+    }
+
+    expect read_file_bytes(path) is none
   })
 }
 

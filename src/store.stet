@@ -29,7 +29,10 @@ fn pages_path(folder: Path) -> Path { "{folder}/facts.pages" }
 pub fn create(folder: Path, page_size: PageSize = default_page_size) {
   io.make_folders(folder)
   _lock = lock(folder, shared: false)
-  if read_root(folder) is not none { return io.sync(folder) }
+  if read_root(folder) is some(saved) {
+    Store(open_pages(folder), saved).pages.check_size()
+    return io.sync(folder)
+  }
 
   io.open_to_write(pages_path(folder)).sync()
   io.save(root_path(folder), Root { page_size }.encode())
@@ -39,7 +42,7 @@ pub fn create(folder: Path, page_size: PageSize = default_page_size) {
 pub fn view<T: Owned, E>(folder: Path, look: fn(Store) -> T fails E) -> T {
   _lock = lock(folder, shared: true)
   saved = read_root(folder) else fail NoStore {}
-  look(Store(io.open(pages_path(folder)), saved))
+  look(Store(open_pages(folder), saved))
 }
 
 // Saves all that `work` does, or nothing if it fails. So `work` must pass on any failure of the
@@ -77,6 +80,13 @@ fn read_root(folder: Path) -> Root? {
   root.decode(saved)
 }
 
+// `create` makes this file durable before there's a root, so no kill can leave a root without it.
+const pages_are_missing = Damage { problem: "the file of pages is missing" }
+
+fn open_pages(folder: Path) -> io.File {
+  io.open(pages_path(folder)) catch io.Error { reason: :missing, .. } { fail pages_are_missing }
+}
+
 fn begin_change(folder: Path) -> Store {
   saved = read_root(folder) else fail NoStore {}
 
@@ -84,7 +94,13 @@ fn begin_change(folder: Path) -> Store {
   // back the root before it, whose pages this change is about to reuse.
   io.sync(folder)
 
-  file = io.open_to_write(pages_path(folder), create: false)
+  file = io.open_to_write(
+    pages_path(folder),
+    create: false,
+  ) catch io.Error { reason: :missing, .. } {
+    fail pages_are_missing
+  }
+
   saved_size = Int(saved.space.page_count) * saved.page_size
 
   // Drop what an unfinished change added. If its sync failed, writing there again wouldn't last.
