@@ -1,4 +1,5 @@
 // These tests run the real main on a simulated machine.
+import sim
 import tasks
 import server/scenarios {
   CommandResult, check_all_or_nothing, check_concurrent, main_host, power_loss, read_file_bytes,
@@ -134,6 +135,42 @@ test "whatever fails, an import is whole or not at all" with scenarios {
     check_all_or_nothing("db import survey", reads: [
       "db find", "db find -p ramp", "db find -v yes",
     ])
+  })
+}
+
+const longest_pause = 1s
+
+// Pauses a command before each of its file operations in turn, and calls `meanwhile` there.
+fn paused_at_each_operation(arguments: Str, meanwhile: concurrent fn()) -> Text {
+  last_operation = 30
+  operation = each(1..=last_operation)
+  (output, interruption) =
+    sim.pause_at_file_operation(operation, longest_pause, () => facts(arguments), _ => meanwhile())
+  if operation == last_operation { expect interruption is none }  // So none was left out.
+  output
+}
+
+test "a slow lookup sees one whole state, while changes wait to reuse its pages" with scenarios {
+  with_store(() => {
+    expect run_command("db import -", input: large_survey()).exit_code == 0
+    lookup = each("find", "check")
+    before = facts(lookup)
+    seen = paused_at_each_operation(lookup, () => {
+      // The first change frees the pages that the lookup's root names, and the next writes there.
+      for number in 0..2 { _ = facts("add 'primary school number {number}a' ramp yes") }
+    })
+
+    expect seen == before or seen == facts(lookup)
+  })
+}
+
+test "a lookup doesn't wait for another" with scenarios {
+  with_store(() => {
+    _ = paused_at_each_operation("find", () => {
+      started = Clock.monotonic()
+      expect facts("count") == "4\n"
+      expect Clock.monotonic() - started < longest_pause / 2
+    })
   })
 }
 

@@ -40,6 +40,8 @@ pub fn create(folder: Path, page_size: PageSize = default_page_size) {
 
 // Reads the store. Other readers may run meanwhile, and a change waits.
 pub fn view<T: Owned, E>(folder: Path, look: fn(Store) -> T fails E) -> T {
+  claim before read_root(_) { lock(folder, true) returned _ } except [look]
+
   _lock = lock(folder, shared: true)
   saved = read_root(folder) else fail NoStore {}
   look(Store(open_pages(folder), saved))
@@ -48,6 +50,8 @@ pub fn view<T: Owned, E>(folder: Path, look: fn(Store) -> T fails E) -> T {
 // Saves all that `work` does, or nothing if it fails. So `work` must pass on any failure of the
 // store's methods, which may leave the orders half changed in memory.
 pub fn change<T: Owned, E>(folder: Path, work: fn(edit Store) -> T fails E) -> T {
+  claim before read_root(_) { lock(folder, false) returned _ } except [work]
+
   _lock = lock(folder, shared: false)
   var store = begin_change(folder)
   outcome = work(edit store)
