@@ -1,7 +1,9 @@
 // Compares the engine with a plain set of facts, in which a merge happens all at once.
+import io
 import random
 import system { FakeDisk }
 import ./audit
+import ./pager { Damage }
 import ./store { change, create, view }
 
 with Fs, Disk, FileInfo, FileControl = FakeDisk.new()
@@ -102,4 +104,59 @@ test "every lookup agrees with the model, before, during and after merges" (seed
     change("db", (edit store) => take_random_step(edit store, edit model, edit rng))
     view("db", store => expect_same_answers(store, model, random_parts(edit rng)))
   }
+}
+
+// 40 buildings with 25 doors each, in small pages so that each order has many.
+fn create_large_store() {
+  create("db", page_size: 256)
+  survey = List.filled_by(1000, i => Fact("building {i / 25}", "door {i % 25}", "{i % 37} steps"))
+  _ = change("db", (edit store) => add(edit store, survey))
+}
+
+fn pages_read_by(look: fn(Store) fails io.Error | Damage) -> Int {
+  view("db", store => {
+    before = Disk.read_at.calls.size
+    look(store)
+    Disk.read_at.calls.size - before
+  })
+}
+
+// Each combination of the parts of one fact, but for none of them.
+fn each_narrow_pattern() -> Pattern {
+  mask = each(1..8)
+  Pattern {
+    subject: if (mask & 1) != 0 { some("building 20") } else { none },
+    property: if (mask & 2) != 0 { some("door 10") } else { none },
+    value: if (mask & 4) != 0 { some("29 steps") } else { none },
+  }
+}
+
+test "a lookup reads only the pages that lead to its matches" {
+  most_pages = 7  // A door is in 40 facts, which fill five pages below a path of two.
+  create_large_store()
+  pattern = each_narrow_pattern()
+  expect view("db", store => count(store, pattern)) > 0
+  expect pages_read_by(store => find(store, Pattern {}, _ => {})) > 100
+  expect pages_read_by(store => find(store, pattern, _ => {})) <= most_pages
+  expect pages_read_by(store => { _ = tally(store, pattern, :value) }) <= most_pages
+  expect pages_read_by(store => conflicts(store, "building 20", _ => {})) <= most_pages
+
+  // An unfinished merge adds the same again, under the duplicate.
+  _ = change("db", (edit store) => merging.begin(edit store, "building 21", "building 20"))
+  expect pages_read_by(store => find(store, pattern, _ => {})) <= 2 * most_pages
+  expect pages_read_by(store => { _ = count(store, pattern) }) <= 2 * most_pages
+}
+
+test "a count doesn't read the facts that it counts" {
+  create_large_store()
+  ramps = List.filled_by(2000, i => Fact("school {i}", "ramp", "yes"))
+  _ = change("db", (edit store) => add(edit store, ramps))
+  pattern = each(
+    Pattern {},
+    Pattern { property: "ramp" },
+    Pattern { value: "yes" },
+    Pattern { property: "ramp", value: "yes" },
+  )
+  expect pages_read_by(store => find(store, pattern, _ => {})) > 100
+  expect pages_read_by(store => { _ = count(store, pattern) }) <= 2
 }
