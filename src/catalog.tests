@@ -12,8 +12,8 @@ with Fs, Disk, FileInfo, FileControl = FakeDisk.new()
 const words: List<Text> = [
   "a",
   "ab",
-  "b",
-  "c",
+  "é",  // Its bytes come after all the others', and a capital's come before them.
+  "C",
   "library with a name that is longer than a whole page of this store",
 ]
 
@@ -40,15 +40,34 @@ fn Model.merge(edit self, duplicate: Int, target: Int) {
   @facts = Set.of(@facts.map(parts => @meant(parts)))
 }
 
-fn Model.find(self, known: [Int?]) -> Set<Fact> {
-  var found = Set<Fact>()
-  for parts in @facts {
-    if [0, 1, 2].all(at => known[at] is not some(word) or @meaning[word] == parts[at]) {
-      found.add(fact_of(parts))
-    }
-  }
+// The matches, sorted by the first rotation that begins with all of the known parts.
+fn Model.find(self, known: [Int?]) -> List<Fact> {
+  known_count = known.count(word => word is not none)
+  start = [0, 1, 2].find_where(first => every at in 0..known_count {
+    known[(first + at) % 3] is not none
+  }) else panic("some rotation begins with any known parts")
 
-  found
+  @facts.keys()
+    .filter(
+      parts => [0, 1, 2].all(at => known[at] is not some(word) or @meaning[word] == parts[at])
+    )
+    .sorted_by(parts => List.filled_by(3, at => words[parts[(start + at) % 3]]))
+    .map(fact_of)
+}
+
+fn Model.tally(self, known: [Int?], at: Int) -> List<(Text, Int)> {
+  names = @find(known).map(fact => copy [fact.subject, fact.property, fact.value][at])
+  words
+    .map(word => (word, names.count(name => name == word)))
+    .filter(((_, total)) => total > 0)
+    .sorted_by(((word, total)) => (-total, word[..]))
+}
+
+fn Model.conflicts(self, subject: Int?) -> List<Fact> {
+  facts = @find([subject, none, none])
+  facts.filter(fact => {
+    facts.count(other => other.subject == fact.subject and other.property == fact.property) > 1
+  })
 }
 
 fn fact_of(parts: [Int; 3]) -> Fact { Fact(words[parts[0]], words[parts[1]], words[parts[2]]) }
@@ -70,37 +89,69 @@ fn expect_same_answers(store: Store, model: Model, parts: [Int; 3]) {
     var found = List<Fact>()
     find(store, pattern, fact => found.push(fact))
     expected = model.find(known)
-    expect Set.of(found) == expected and found.size == expected.size
+    expect found == expected
     expect count(store, pattern) == expected.size
+    tallied = parts[0] % 3
+    expect tally(store, pattern, Part.all[tallied]) == model.tally(known, tallied)
+  }
+
+  for subject in [none, some(parts[0])] {
+    var found = List<Fact>()
+    conflicts(store, word_at(subject), fact => found.push(fact))
+    expect found == model.conflicts(subject)
   }
 }
 
 fn take_random_step(edit store: Store, edit model: Model, edit rng: random.Rng) {
   parts = random_parts(edit rng)
-  match rng.below(3) {
-    0 => {
+  match rng.below(7) {
+    0 | 1 => {
       batch = List.filled_by(rng.below(30), _ => random_parts(edit rng))
       size_before = model.facts.size
       for added in batch { model.facts.add(model.meant(added)) }
       expect add(edit store, batch.map(fact_of)) == model.facts.size - size_before
     }
-    1 => {
+    2 => {
       expect remove(edit store, fact_of(parts)) == model.facts.has(model.meant(parts))
       model.facts.swap_remove(model.meant(parts))
     }
+    3 => try_unalias(edit store, edit model, parts[0])
+    4 => try_merge(edit store, edit model, parts[0], parts[1])
     else => if store.unfinished is some(progress) {
       _ = merging.step(edit store, progress.merge, 1 + rng.below(15))
-    } else if model.allows_merge(parts[0], parts[1]) {
-      expect merging.begin(edit store, words[parts[0]], words[parts[1]]) is :unfinished(_)
-      model.merge(parts[0], parts[1])
+    } else {
+      try_merge(edit store, edit model, parts[0], parts[1])
     }
+  }
+}
+
+fn try_merge(edit store: Store, edit model: Model, duplicate: Int, target: Int) {
+  is_repeat = duplicate != target
+    and model.meaning[duplicate] != duplicate
+    and model.meaning[duplicate] == model.meaning[target]
+  if is_repeat {
+    expect merging.begin(edit store, words[duplicate], words[target]) succeeds
+  } else if store.unfinished is none and model.allows_merge(duplicate, target) {
+    expect merging.begin(edit store, words[duplicate], words[target]) is :unfinished(_)
+    model.merge(duplicate, target)
+  } else {
+    expect merging.begin(edit store, words[duplicate], words[target]) fails merging.Refusal(_)
+  }
+}
+
+fn try_unalias(edit store: Store, edit model: Model, word: Int) {
+  if store.unfinished?.merge.duplicate == words[word] {
+    expect merging.unalias(edit store, words[word]) fails merging.Refusal.busy(_)
+  } else {
+    expect merging.unalias(edit store, words[word]) == (model.meaning[word] != word)
+    model.meaning[word] = word
   }
 }
 
 test "every lookup agrees with the model, before, during and after merges" (seed: u64) {
   var rng = random.new(seed), model = Model {}
   create("db", page_size: 64)
-  for _ in 0..20 {
+  for _ in 0..25 {
     change("db", (edit store) => take_random_step(edit store, edit model, edit rng))
     view("db", store => expect_same_answers(store, model, random_parts(edit rng)))
   }
