@@ -61,3 +61,9 @@ expect name("a\tb") fails :control_character
 expect name("\u{1b}[2J") fails :control_character
 expect parse_line("a\tb\tc\td") fails :not_three_parts
 expect parse_line([0xff]) fails :not_utf8
+
+test "a name that was printed is the same name when it's typed again" (typed: Text) {
+  tidy = name(typed) catch _ { return }
+  expect name(tidy) == tidy
+  expect parse_line("{tidy}\t{tidy}\t{tidy}") == Fact(tidy, tidy, tidy)
+}

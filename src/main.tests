@@ -327,3 +327,46 @@ test "a command between a merge's steps sees it as whole" (other: BesideMerge) w
     expect_merged()
   })
 }
+
+// Every place where a command takes a name. "café" is in facts, and "thé" is an alias.
+const commands_with_names: List<Text> = [
+  "add café a b",
+  "add a café b",
+  "add a b café",
+  "remove café café café",
+  "find -s café",
+  "find -p café",
+  "find -v café",
+  "count -s café",
+  "tally value -p café",
+  "conflicts café",
+  "explain -v café",
+  "merge café market",
+  "merge market café",
+  "unalias thé",
+]
+
+test "every command trims and normalizes each of its names" with scenarios {
+  scenarios.run(main, autostart: false, () => {
+    write_file("survey", "café\tcafé\tcafé\ncafé\tcafé\tno\nmarket\tsells\tthé\n")
+    for folder in ["db", "twin"] {
+      for command in ["init", "import survey", "merge thé no"] {
+        expect run_command("{folder} {command}").exit_code == 0
+      }
+    }
+
+    command = each(commands_with_names)
+    untidy = command.replace("café", "' cafe\u{301}\u{a0}'").replace("thé", "' the\u{301} '")
+    expect facts(untidy) == run_command("twin {command}").stdout
+    for lookup in ["find", "merges"] { expect facts(lookup) == run_command("twin {lookup}").stdout }
+  })
+}
+
+test "every command refuses a name that no fact could have" with scenarios {
+  with_store(() => {
+    for command in commands_with_names {
+      expect run_command("db {command.replace("café", "' '").replace("thé", "' '")}")
+        == failure(2, "a part can't be blank")
+    }
+  })
+}
