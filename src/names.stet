@@ -1,6 +1,6 @@
 // What merging two names means, apart from how the facts are stored.
 import bytes { Bytes }
-import ./fact { Fact, Pattern }
+import ./fact { Fact, Part, Pattern }
 
 pub data Merge { duplicate: Text, kept: Text } where duplicate != kept
 
@@ -13,7 +13,7 @@ pub Merge is Shown {
 // How many facts a merge has refiled so far, and how many it has dropped as duplicates.
 pub data Progress { merge: Merge, moved: Int = 0, collapsed: Int = 0 }
 
-spec fn mentions(fact: Fact, name: Str) -> Bool {
+pub spec fn mentions(fact: Fact, name: Str) -> Bool {
   fact.subject == name or fact.property == name or fact.value == name
 }
 
@@ -21,6 +21,9 @@ spec fn mentions(fact: Fact, name: Str) -> Bool {
 pub fn Merge.apply(self, fact: Fact) -> Fact {
   claim not mentions(result, @duplicate)
   claim if not mentions(fact, @duplicate) { result == fact }
+  claim every part: Part {
+    result.get(part) == if fact.get(part) == @duplicate { @kept } else { fact.get(part) }
+  }
 
   Fact(@rename(fact.subject), @rename(fact.property), @rename(fact.value))
 }
@@ -49,6 +52,15 @@ pub fn Merge.sources(self, pattern: Pattern) -> List<Pattern> {
     }
   }
 
+  // They find nothing else, once the duplicate's alias has been followed.
+  claim if every part: Part { pattern.get(part) != @duplicate } {
+    every source in result {
+      every fact: Fact {
+        if source.matches(fact) { pattern.matches(@apply(fact)) }
+      }
+    }
+  }
+
   var sources: List<Pattern> = [pattern]
   if pattern.subject == @kept {
     sources += sources.map(each => Pattern { ..each, subject: @duplicate })
@@ -74,17 +86,31 @@ pub Aliases is Bytes
 
 pub fn Aliases.new() -> Aliases { Aliases {} }
 
+// Whether `name` stands for `meant`. A name that isn't an alias stands for itself.
+pub spec fn Aliases.leads(self, name: Str, meant: Str) -> Bool {
+  if @kept_for.has(name) { @kept_for[name] == meant } else { name == meant }
+}
+
 pub fn Aliases.resolve(self, name: Str) -> Str {
-  claim not @kept_for.has(result)
+  claim @leads(name, result) and not @kept_for.has(result)
 
   @kept_for.get(name) else name
 }
 
 pub fn Aliases.resolve_fact(self, fact: Fact) -> Fact {
+  claim every part: Part { @leads(fact.get(part), result.get(part)) }
+
   Fact(@resolve(fact.subject), @resolve(fact.property), @resolve(fact.value))
 }
 
 pub fn Aliases.resolve_pattern(self, pattern: Pattern) -> Pattern {
+  claim every part: Part {
+    match pattern.get(part) {
+      some(name) => result.get(part) is some(meant) and @leads(name, meant)
+      none => result.get(part) is none
+    }
+  }
+
   Pattern {
     subject: @resolve_known(pattern.subject),
     property: @resolve_known(pattern.property),
@@ -95,11 +121,24 @@ pub fn Aliases.resolve_pattern(self, pattern: Pattern) -> Pattern {
 fn Aliases.resolve_known(self, name: Text?) -> Text? { @resolve(try name) }
 
 pub fn Aliases.record(edit self, merge: Merge) {
-  require not @kept_for.has(merge.kept)
+  require not @kept_for.has(merge.kept), not @kept_for.has(merge.duplicate)
+
+  // Every name that stood for the duplicate now stands for the kept name, and no other one changes.
+  claim every name: Text {
+    spec before = (old self).resolve(name)
+    @leads(name, if before == merge.duplicate { merge.kept } else { before })
+  }
 
   for _, edit kept in @kept_for { kept = merge.rename(kept) }
   @kept_for[merge.duplicate] = merge.kept
 }
 
 // Returns whether the name was an alias.
-pub fn Aliases.forget(edit self, name: Str) -> Bool { @kept_for.swap_remove(name) is not none }
+pub fn Aliases.forget(edit self, name: Str) -> Bool {
+  claim result == (old @kept_for).has(name) and not @kept_for.has(name)
+  claim every other: Text {
+    other == name or @kept_for.get(other) == (old @kept_for).get(other)
+  }
+
+  @kept_for.swap_remove(name) is not none
+}
