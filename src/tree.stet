@@ -1,4 +1,5 @@
 // Reads a nested tree. node.stet describes its shape.
+import ./contents { Nodes, under }
 import ./node { Node, Tree }
 import ./order { Filing }
 import ./pager { Pager }
@@ -15,20 +16,44 @@ pub fn load(pages: Pager, tree: Tree) -> Node {
 
 // The tree of what follows `prefix`. Its count is known without reading any of it.
 pub fn below(pages: Pager, tree: Tree, prefix: [Text]) -> Tree {
-  var found = tree
-  for part in prefix {
-    loop {
-      current = load(pages, found)
-      after = current.entries.partition_point(entry => entry.key <= part)
-      entry = current.entries.get(after - 1) else return Tree {}
-      if current.height == 0 and entry.key != part { return Tree {} }
-
-      found = entry.below
-      if current.height == 0 { break }
+  claim every nodes: Nodes {
+    if succeeds
+        and nodes.match_the_file()
+        and nodes.is_sound(tree, 0)
+        and prefix.size <= parts_per_fact {
+      result == nodes.below(tree, prefix) and nodes.is_sound(result, prefix.size)
     }
   }
 
+  var found = tree
+  for depth, part in prefix {
+    invariant every nodes: Nodes {
+      if nodes.match_the_file() and nodes.is_sound(tree, 0) and prefix.size <= parts_per_fact {
+        found == nodes.below(tree, prefix[..depth]) and nodes.is_sound(found, depth)
+      }
+    }
+
+    proof contents.descent_is_sound(found, depth, part)
+    found = below_part(pages, found, part)
+  }
+
   found
+}
+
+fn below_part(pages: Pager, tree: Tree, part: Str) -> Tree {
+  claim every nodes: Nodes {
+    if succeeds and nodes.match_the_file() and nodes.can_search(tree) {
+      result == under(nodes.leaves_of(tree), part)
+    }
+  }
+
+  current = load(pages, tree)
+  after = current.entries.partition_point(entry => entry.key <= part)
+  proof contents.search_descends(tree, current, part, after)
+  entry = current.entries.get(after - 1) else return Tree {}
+  if current.height > 0 { return below_part(pages, entry.below, part) }
+
+  if entry.key == part { entry.below } else { Tree {} }
 }
 
 pub type Flow = go_on | stop

@@ -1,0 +1,108 @@
+// What a nested tree holds, for claims. Nothing here runs.
+//
+// A proof can't see into a file. So a claim about a tree is made for `every nodes: Nodes`, which
+// says what each link leads to, on condition that the reads and writes so far agree with it.
+part proofs/levels
+
+import ./node { Entry, Link, Node, Tree }
+import ./order { Filing }
+import ./tree { parts_per_fact }
+import ./tree_edit
+
+pub spec data Nodes { by_link: SpecMap<Link, Node> }
+
+pub spec fn Nodes.at(self, link: Tree) -> Node {
+  opaque
+
+  claim if link.root is :nothing { result.height == 0 and result.entries.size == 0 }
+
+  if link.root is :nothing { Node {} } else { @by_link.get(link.root) else Node {} }
+}
+
+// A link has led to the same node each time, and that's the node that was written there.
+pub spec fn Nodes.match_the_file(self) -> Bool {
+  (every tree.load(_, link) returned loaded { @at(link) == loaded })
+    and every tree_edit.write_node(_, height, entries) returned link {
+      @at(link).height == height and @at(link).entries == entries
+    }
+}
+
+// The entries at height 0 that these ones lead to.
+pub spec fn Nodes.leaves(self, height: Int, entries: [Entry]) -> [Entry] {
+  decreases (height, entries.size)
+
+  if height <= 0 or entries.size == 0 { return entries }
+  @leaves(height - 1, @at(entries[0].below).entries) + @leaves(height, entries[1..])
+}
+
+pub spec fn Nodes.leaves_of(self, top: Tree) -> [Entry] {
+  @leaves(@at(top).height, @at(top).entries)
+}
+
+// The tree of what follows `part`.
+pub spec fn under(leaves: [Entry], part: Str) -> Tree {
+  first = leaves.first() else return Tree {}
+  if first.key == part { first.below } else { under(leaves[1..], part) }
+}
+
+// The tree of what follows all of these parts.
+pub spec fn Nodes.below(self, top: Tree, prefix: [Text]) -> Tree {
+  last = prefix.last() else return top
+  under(@leaves_of(@below(top, prefix[..prefix.size - 1])), last)
+}
+
+// Whether a tree that is below `depth` parts has the rest of this filing.
+pub spec fn Nodes.holds(self, top: Tree, depth: Int, filing: Filing) -> Bool {
+  decreases parts_per_fact - depth
+
+  if not 0 <= depth < parts_per_fact { return top.count > 0 }
+  @holds(under(@leaves_of(top), filing[depth]), depth + 1, filing)
+}
+
+// Its parts are in order with no repeats, and each count is the number of facts below it.
+pub spec fn Nodes.is_sound(self, top: Tree, depth: Int) -> Bool {
+  opaque
+
+  decreases (parts_per_fact - depth, 1)
+
+  if depth >= parts_per_fact { return top.count <= 1 }
+  @is_balanced(top) and @are_sound(@leaves_of(top), depth)
+}
+
+pub spec fn Nodes.are_sound(self, leaves: [Entry], depth: Int) -> Bool {
+  opaque
+
+  decreases (parts_per_fact - depth, 0)
+
+  depth < parts_per_fact
+    and is_ascending(leaves)
+    and every leaf in leaves { leaf.below.count > 0 and @is_sound(leaf.below, depth + 1) }
+}
+
+pub spec fn is_ascending(entries: [Entry]) -> Bool {
+  every j in 0..entries.size {
+    every i in 0..j { entries[i].key < entries[j].key }
+  }
+}
+
+pub spec fn Nodes.is_balanced(self, top: Tree) -> Bool {
+  top.count == total(@at(top).entries)
+    and (@at(top).height == 0 or @at(top).entries.size > 0)
+    and @is_level(@at(top).height, @at(top).entries)
+}
+
+// Above height 0, each entry has the first key and the count of a node that is one level down.
+pub spec fn Nodes.is_level(self, height: Int, entries: [Entry]) -> Bool {
+  decreases (height, entries.size)
+
+  if height <= 0 or entries.size == 0 { return true }
+  child = @at(entries[0].below)
+  child.height == height - 1
+    and child.entries.size > 0
+    and entries[0].key == child.entries[0].key
+    and entries[0].below.count == total(child.entries)
+    and @is_level(height - 1, child.entries)
+    and @is_level(height, entries[1..])
+}
+
+pub spec fn total(entries: [Entry]) -> Int { entries.sum(entry => entry.below.count) }

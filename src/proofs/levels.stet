@@ -1,0 +1,163 @@
+// How the levels of one B+ tree relate to its leaves.
+part of contents
+
+pub spec fn are_before(entries: [Entry], key: Str) -> Bool {
+  every entry in entries { entry.key < key }
+}
+
+pub spec fn are_from(entries: [Entry], key: Str) -> Bool {
+  every entry in entries { key <= entry.key }
+}
+
+pub proof fn level_keeps_first_key(nodes: Nodes, height: Int, entries: [Entry]) {
+  require nodes.is_level(height, entries), entries.size > 0
+  decreases height
+  claim nodes.leaves(height, entries).size > 0
+  claim nodes.leaves(height, entries)[0].key == entries[0].key
+
+  if height > 0 {
+    level_keeps_first_key(nodes, height - 1, nodes.at(entries[0].below).entries)
+  }
+}
+
+pub proof fn levels_join(nodes: Nodes, height: Int, a: [Entry], b: [Entry]) {
+  decreases a.size
+  claim nodes.leaves(height, a + b) == nodes.leaves(height, a) + nodes.leaves(height, b)
+  claim nodes.is_level(height, a + b) == (nodes.is_level(height, a) and nodes.is_level(height, b))
+
+  if a.size > 0 {
+    levels_join(nodes, height, a[1..], b)
+    prove (a + b)[1..] == a[1..] + b
+  }
+}
+
+pub proof fn ascending_splits(a: [Entry], b: [Entry]) {
+  require is_ascending(a + b)
+  claim is_ascending(a) and is_ascending(b)
+  claim if b.size > 0 { are_before(a, b[0].key) and are_from(b, b[0].key) }
+
+  prove every i in 0..a.size { (a + b)[i] == a[i] }
+  prove every i in 0..b.size { (a + b)[a.size + i] == b[i] }
+}
+
+// An entry's key divides the leaves of the entries before it from all the others.
+pub proof fn level_splits(nodes: Nodes, height: Int, entries: [Entry], at: Int) {
+  require nodes.is_level(height, entries), is_ascending(nodes.leaves(height, entries))
+  require 0 <= at <= entries.size
+
+  spec front = nodes.leaves(height, entries[..at])
+  spec back = nodes.leaves(height, entries[at..])
+  claim nodes.leaves(height, entries) == front + back and is_ascending(back)
+  claim nodes.is_level(height, entries[at..])
+  claim if at < entries.size {
+    are_before(front, entries[at].key) and are_from(back, entries[at].key)
+  }
+
+  prove entries[..at] + entries[at..] == entries
+  levels_join(nodes, height, entries[..at], entries[at..])
+  ascending_splits(front, back)
+  if at < entries.size { level_keeps_first_key(nodes, height, entries[at..]) }
+}
+
+pub proof fn under_skips(a: [Entry], b: [Entry], part: Str) {
+  require every entry in a { entry.key != part }
+  decreases a.size
+  claim under(a + b, part) == under(b, part) and under(a, part) == Tree {}
+
+  if a.size > 0 {
+    under_skips(a[1..], b, part)
+    prove (a + b)[1..] == a[1..] + b
+  }
+}
+
+pub proof fn under_stops(a: [Entry], b: [Entry], part: Str) {
+  require every entry in b { entry.key != part }
+  decreases a.size
+  claim under(a + b, part) == under(a, part)
+
+  if a.size > 0 {
+    under_stops(a[1..], b, part)
+    prove (a + b)[1..] == a[1..] + b
+  } else {
+    under_skips(b, [], part)
+  }
+}
+
+pub spec fn Nodes.can_search(self, top: Tree) -> Bool {
+  @is_balanced(top) and is_ascending(@leaves_of(top))
+}
+
+// Where a search for `part` goes from `top`, if it comes just before entry number `after`.
+pub spec fn Nodes.search_goes_on(self, top: Tree, part: Str, after: Int) -> Bool {
+  found = under(@leaves_of(top), part)
+  entry = @at(top).entries.get(after - 1) else return found == Tree {}
+  if @at(top).height == 0 {
+    return found == if entry.key == part { entry.below } else { Tree {} }
+  }
+
+  @can_search(entry.below) and found == under(@leaves_of(entry.below), part)
+}
+
+pub proof fn search_descends(top: Tree, loaded: Node, part: Str, after: Int) {
+  require 0 <= after <= loaded.entries.size
+  require after == 0 or loaded.entries[after - 1].key <= part
+  require after == loaded.entries.size or part < loaded.entries[after].key
+  claim every nodes: Nodes {
+    if nodes.at(top) == loaded and nodes.can_search(top) { nodes.search_goes_on(top, part, after) }
+  } by {
+    search_descends_in(nodes, top, part, after)
+  }
+}
+
+proof fn search_descends_in(nodes: Nodes, top: Tree, part: Str, after: Int) {
+  spec height = nodes.at(top).height
+  spec entries = nodes.at(top).entries
+
+  require nodes.can_search(top), 0 <= after <= entries.size
+  require after == 0 or entries[after - 1].key <= part
+  require after == entries.size or part < entries[after].key
+
+  claim nodes.search_goes_on(top, part, after)
+
+  later = nodes.leaves(height, entries[after..])
+  level_splits(nodes, height, entries, after)
+  prove every entry in later { entry.key != part }
+  if after == 0 {
+    under_skips(later, [], part)
+  } else {
+    level_splits(nodes, height, entries, after - 1)
+    own = nodes.leaves(height, [entries[after - 1]])
+    prove entries[after - 1..] == [entries[after - 1]] + entries[after..]
+    levels_join(nodes, height, [entries[after - 1]], entries[after..])
+    under_skips(nodes.leaves(height, entries[..after - 1]), own + later, part)
+    under_stops(own, later, part)
+    ascending_splits(own, later)
+  }
+}
+
+pub proof fn empty_tree_is_sound(nodes: Nodes, depth: Int) {
+  claim nodes.is_sound(Tree {}, depth)
+
+  unfold nodes.is_sound(Tree {}, depth)
+  unfold nodes.are_sound(nodes.leaves_of(Tree {}), depth)
+}
+
+pub proof fn under_is_a_leaf(leaves: [Entry], part: Str) {
+  decreases leaves.size
+  claim under(leaves, part) == Tree {} or any leaf in leaves { leaf.below == under(leaves, part) }
+
+  if leaves.size > 0 { under_is_a_leaf(leaves[1..], part) }
+}
+
+pub proof fn descent_is_sound(top: Tree, depth: Int, part: Str) {
+  claim every nodes: Nodes {
+    if nodes.is_sound(top, depth) and depth < parts_per_fact {
+      nodes.can_search(top) and nodes.is_sound(under(nodes.leaves_of(top), part), depth + 1)
+    }
+  } by {
+    unfold nodes.is_sound(top, depth)
+    unfold nodes.are_sound(nodes.leaves_of(top), depth)
+    under_is_a_leaf(nodes.leaves_of(top), part)
+    empty_tree_is_sound(nodes, depth + 1)
+  }
+}
