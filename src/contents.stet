@@ -106,3 +106,8 @@ pub spec fn Nodes.is_level(self, height: Int, entries: [Entry]) -> Bool {
 }
 
 pub spec fn total(entries: [Entry]) -> Int { entries.sum(entry => entry.below.count) }
+
+// These entries make a good level of a tree, over exactly these leaves.
+pub spec fn Nodes.spans(self, height: Int, entries: [Entry], leaves: [Entry]) -> Bool {
+  @is_level(height, entries) and @leaves(height, entries) == leaves
+}

@@ -43,6 +43,8 @@ pub fn encode(height: u8, entries: [Entry]) -> List<u8> {
 
 // How many bytes each entry takes in a node.
 pub fn entry_sizes(entries: [Entry]) -> List<Size> {
+  claim result.size == entries.size
+
   var scratch = List<u8>()
   entries.map(entry => {
     scratch.clear()

@@ -1,5 +1,6 @@
 // Adds filings to a nested tree, or removes them, a batch at a time. Each node that changes
 // is written once, to new pages, so the old tree stays whole.
+import ./contents { Nodes, total }
 import ./node { Entry, Node, Tree }
 import ./order { Filing }
 import ./pager { Pager }
@@ -121,11 +122,30 @@ fn edit_branch(
 
 // Writes a tree's top node, with levels added above it or dropped as its size calls for.
 fn write_root(edit pages: Pager, take top: Node) -> Tree {
+  claim every nodes: Nodes {
+    if succeeds and nodes.match_the_file() and nodes.is_level(top.height, top.entries) {
+      nodes.is_balanced(result) and nodes.leaves_of(result) == nodes.leaves(top.height, top.entries)
+    }
+  }
+
+  spec given = top
   while top.height > 0 and top.entries is [only_child] {
+    invariant every nodes: Nodes {
+      if nodes.match_the_file() and nodes.is_level(given.height, given.entries) {
+        nodes.spans(top.height, top.entries, nodes.leaves(given.height, given.entries))
+      }
+    }
+
     top = Node { height: top.height - 1, entries: dissolve(edit pages, only_child.below) }
   }
 
   loop {
+    invariant every nodes: Nodes {
+      if nodes.match_the_file() and nodes.is_level(given.height, given.entries) {
+        nodes.spans(top.height, top.entries, nodes.leaves(given.height, given.entries))
+      }
+    }
+
     level = write_level(edit pages, top.height, top.entries)
     match level {
       [] => return Tree {}
@@ -137,9 +157,29 @@ fn write_root(edit pages: Pager, take top: Node) -> Tree {
 
 // Divides the entries among nodes of about equal size, and returns an entry for each node.
 fn write_level(edit pages: Pager, height: u8, entries: [Entry]) -> List<Entry> {
+  claim every nodes: Nodes {
+    if succeeds and nodes.match_the_file() and nodes.is_level(height, entries) {
+      nodes.spans(height + 1, result, nodes.leaves(height, entries))
+    }
+  }
+
   var level = List<Entry>(), rest = entries
-  for length in run_lengths(node.entry_sizes(entries), pages.page_size - node.header_size) {
-    level.push(Entry { key: rest[0].key, below: write_node(edit pages, height, rest[..length]) })
+  lengths = run_lengths(node.entry_sizes(entries), pages.page_size - node.header_size)
+  for done, length in lengths {
+    invariant rest.size == entries.size - lengths[..done].sum()
+    invariant every nodes: Nodes {
+      if nodes.match_the_file() and nodes.is_level(height, entries) {
+        nodes.is_level(height + 1, level)
+          and nodes.is_level(height, rest)
+          and nodes.leaves(height + 1, level) + nodes.leaves(height, rest)
+            == nodes.leaves(height, entries)
+      }
+    }
+
+    written = Entry { key: rest[0].key, below: write_node(edit pages, height, rest[..length]) }
+    proof contents.run_splits(height, rest, length)
+    proof contents.runs_join(height + 1, level, [written])
+    level.push(written)
     rest = rest[length..]
   }
 
@@ -150,6 +190,8 @@ fn write_level(edit pages: Pager, height: u8, entries: [Entry]) -> List<Entry> {
 // spans several pages, so that each level of a tree is smaller than the one below, however long its
 // keys.
 fn run_lengths(sizes: [Size], capacity: Int) -> List<Int> {
+  claim result.sum() == sizes.size and every length in result { length > 0 }
+
   var lengths = List<Int>(), start = 0, bytes_left: Int = sizes.sum()
   while start < sizes.size {
     even_share = bytes_left.ceil_div(bytes_left.ceil_div(capacity))
@@ -169,6 +211,8 @@ fn run_lengths(sizes: [Size], capacity: Int) -> List<Int> {
 }
 
 fn write_node(edit pages: Pager, height: u8, entries: [Entry]) -> Tree {
+  claim if succeeds { result.count == total(entries) }
+
   bytes = node.encode(height, entries)
   count = fact_count(entries)
   if is_worth_a_page(pages, bytes.size) {
@@ -188,6 +232,10 @@ fn fact_count(entries: [Entry]) -> Size { entries.sum(entry => entry.below.count
 
 // Gives up a node's pages, and returns its entries for another node to hold.
 fn dissolve(edit pages: Pager, subtree: Tree) -> List<Entry> {
+  claim every nodes: Nodes {
+    if succeeds and nodes.match_the_file() { result == nodes.at(subtree).entries }
+  }
+
   release(edit pages, subtree)
   load(pages, subtree).entries
 }

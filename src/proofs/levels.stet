@@ -161,3 +161,26 @@ pub proof fn descent_is_sound(top: Tree, depth: Int, part: Str) {
     empty_tree_is_sound(nodes, depth + 1)
   }
 }
+
+pub proof fn runs_join(height: Int, a: [Entry], b: [Entry]) {
+  claim every nodes: Nodes {
+    nodes.leaves(height, a + b) == nodes.leaves(height, a) + nodes.leaves(height, b)
+      and nodes.is_level(height, a + b) == (nodes.is_level(height, a) and nodes.is_level(height, b))
+  } by {
+    levels_join(nodes, height, a, b)
+  }
+}
+
+pub proof fn run_splits(height: Int, entries: [Entry], at: Int) {
+  require 0 <= at <= entries.size
+  claim every nodes: Nodes {
+    nodes.leaves(height, entries)
+        == nodes.leaves(height, entries[..at]) + nodes.leaves(height, entries[at..])
+      and nodes.is_level(height, entries)
+        == (nodes.is_level(height, entries[..at]) and nodes.is_level(height, entries[at..]))
+  } by {
+    levels_join(nodes, height, entries[..at], entries[at..])
+  }
+
+  prove entries[..at] + entries[at..] == entries
+}
