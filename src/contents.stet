@@ -111,3 +111,18 @@ pub spec fn total(entries: [Entry]) -> Int { entries.sum(entry => entry.below.co
 pub spec fn Nodes.spans(self, height: Int, entries: [Entry], leaves: [Entry]) -> Bool {
   @is_level(height, entries) and @leaves(height, entries) == leaves
 }
+
+// Sorted by their parts from `depth` on.
+pub spec fn is_sorted_from(filings: [Filing], depth: Int) -> Bool {
+  every j in 0..filings.size {
+    every i in 0..j { are_in_order(filings[i], filings[j], depth) }
+  }
+}
+
+pub spec fn are_in_order(a: Filing, b: Filing, depth: Int) -> Bool {
+  decreases parts_per_fact - depth
+
+  not 0 <= depth < parts_per_fact
+    or a[depth] < b[depth]
+    or (a[depth] == b[depth] and are_in_order(a, b, depth + 1))
+}

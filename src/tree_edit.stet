@@ -1,6 +1,6 @@
 // Adds filings to a nested tree, or removes them, a batch at a time. Each node that changes
 // is written once, to new pages, so the old tree stays whole.
-import ./contents { Nodes, total }
+import ./contents { Nodes, is_sorted_from, total }
 import ./node { Entry, Node, Tree }
 import ./order { Filing }
 import ./pager { Pager }
@@ -16,16 +16,37 @@ pub fn apply(edit pages: Pager, before: Tree, action: Action, take filings: List
 
 // Sorting by one part at a time is much faster than comparing whole filings.
 fn sort_from(edit filings: [Filing], depth: Int) {
+  proved require 0 <= depth <= parts_per_fact
+  claim is_permutation(filings, old filings) and is_sorted_from(filings, depth)
+
   if depth == parts_per_fact or filings.size < 2 { return }
 
   filings.sort_by(filing => filing[depth])
+  spec by_part = filings
   var start = 0
-  for end in 1..=filings.size {
-    if end == filings.size or filings[end][depth] != filings[start][depth] {
-      sort_from(edit filings[start..end], depth + 1)
-      start = end
+  while start < filings.size {
+    invariant 0 <= start <= filings.size and is_permutation(filings, old filings)
+    invariant every i in 0..filings.size { filings[i][depth] == by_part[i][depth] }
+    invariant every j in 0..filings.size {
+      every i in 0..min(j, start) { contents.are_in_order(filings[i], filings[j], depth) }
     }
+
+    end = start + group_size(filings[start..], depth)
+    spec before = filings
+    sort_from(edit filings[start..end], depth + 1)
+    prove every i in start..end { filings[i][depth] == before[start][depth] }
+    start = end
   }
+}
+
+// How many of the filings at the front have the same part at `depth`.
+fn group_size(filings: [Filing], depth: Int) -> Size {
+  require not filings.is_empty(), 0 <= depth < parts_per_fact
+  claim 0 < result <= filings.size
+  claim every i in 0..result { filings[i][depth] == filings[0][depth] }
+  claim result == filings.size or filings[result][depth] != filings[0][depth]
+
+  filings.find_where(filing => filing[depth] != filings[0][depth]) else filings.size
 }
 
 // Sorted filings that share their first `depth` parts.
