@@ -1,6 +1,8 @@
 // Adds filings to a nested tree, or removes them, a batch at a time. Each node that changes
 // is written once, to new pages, so the old tree stays whole.
-import ./contents { Nodes, is_sorted_from, total }
+part proofs/edits
+
+import ./contents { Nodes, is_sorted_from, total, under }
 import ./node { Entry, Node, Tree }
 import ./order { Filing }
 import ./pager { Pager }
@@ -10,6 +12,16 @@ pub type Action = add | remove
 
 // Returns the changed tree. `filings` may have repeats.
 pub fn apply(edit pages: Pager, before: Tree, action: Action, take filings: List<Filing>) -> Tree {
+  // The tree stays sound, and nothing but these filings is added or removed.
+  claim every nodes: Nodes {
+    if succeeds and nodes.match_the_file() and nodes.is_sound(before, 0) {
+      nodes.is_sound(result, 0) and every filing: Filing {
+        nodes.holds(result, 0, filing)
+          == if filings.has(filing) { action is :add } else { nodes.holds(before, 0, filing) }
+      }
+    }
+  }
+
   sort_from(edit filings, 0)
   edit_tree(edit pages, before, Batch { action, filings, depth: 0 })
 }
@@ -52,17 +64,39 @@ fn group_size(filings: [Filing], depth: Int) -> Size {
 // Sorted filings that share their first `depth` parts.
 data Batch { action: Action, filings: [Filing], depth: Int }
 
-// Takes off the filings whose next part comes before `key`, or all of them if there's no key.
-fn Batch.split_before(edit self, key: Str?) -> Batch {
+// Takes off the first `size` filings.
+fn Batch.split_at(edit self, size: Size) -> Batch {
   from self
+  proved require @is_sorted()
+  claim (old self).divides_into(result, self) and result.filings.size == size
+  claim result.is_sorted() and @is_sorted()
 
-  size = @filings.partition_point(filing => key is not some(limit) or filing[@depth] < limit)
+  spec whole = self
   front = Batch { ..self, filings: @filings[..size] }
   @filings = @filings[size..]
+  proof sorted_batch_divides(whole, front, self)
   front
 }
 
+// Takes off the filings whose next part comes before `key`, or all of them if there's no key.
+fn Batch.split_before(edit self, key: Str?) -> Batch {
+  from self
+  proved require @is_sorted() and @depth < parts_per_fact
+  claim (old self).divides_into(result, self) and result.ends_before(key, self)
+  claim result.is_sorted() and @is_sorted()
+
+  size = @filings.partition_point(filing => key is not some(limit) or filing[@depth] < limit)
+  @split_at(size)
+}
+
 fn edit_tree(edit pages: Pager, before: Tree, batch: Batch) -> Tree {
+  proved require batch.is_sorted() and (batch.depth < parts_per_fact or batch.filings.size > 0)
+  claim every nodes: Nodes {
+    if succeeds and nodes.match_the_file() and nodes.is_sound(before, batch.depth) {
+      batch.turns(nodes, before, result)
+    }
+  }
+
   if batch.depth == parts_per_fact {
     return match batch.action {
       :add => node.end_of_fact
@@ -70,18 +104,30 @@ fn edit_tree(edit pages: Pager, before: Tree, batch: Batch) -> Tree {
     }
   }
 
+  proof tree_is_edited(batch, before, before)
   top = edit_node(edit pages, before, batch) else return before
-  write_root(edit pages, top)
+  after = write_root(edit pages, top)
+  proof tree_is_edited(batch, before, after)
+  after
 }
 
 // Returns the node's new contents, of any size and not yet written, or none if nothing changed.
 fn edit_node(edit pages: Pager, before: Tree, batch: Batch) -> Node? {
+  proved require batch.is_sorted() and batch.depth < parts_per_fact
+  claim every nodes: Nodes {
+    if succeeds and nodes.match_the_file() and nodes.is_sound(before, batch.depth) {
+      batch.turns_node(nodes, before, result)
+    }
+  }
+
   Node { height, entries } = load(pages, before)
   edited = if height == 0 {
     edit_leaf(edit pages, entries, batch)
   } else {
     edit_branch(edit pages, height - 1, entries, batch)
   }
+
+  proof node_is_edited(batch, before, height, edited)
 
   // A batch only adds or only removes, so any change shows in the count.
   if fact_count(edited) == before.count { return none }
@@ -91,54 +137,165 @@ fn edit_node(edit pages: Pager, before: Tree, batch: Batch) -> Node? {
 }
 
 fn edit_leaf(edit pages: Pager, entries: [Entry], batch: Batch) -> List<Entry> {
-  var edited = List<Entry>(), rest = entries
-  for filings in batch.filings.chunks_by(filing => filing[batch.depth]) {
-    key = filings[0][batch.depth]
+  proved require batch.is_sorted() and batch.depth < parts_per_fact
+  claim every nodes: Nodes {
+    if succeeds and nodes.match_the_file() and nodes.are_sound(entries, batch.depth) {
+      batch.turns_leaves(nodes, entries, result)
+    }
+  }
+
+  proof edit_begins(batch, 0, entries)
+  var edited = List<Entry>(), rest = entries, left = copy batch
+  while not left.filings.is_empty() {
+    invariant left.is_sorted() and left.depth == batch.depth
+    invariant every nodes: Nodes {
+      if nodes.match_the_file() and nodes.are_sound(entries, batch.depth) {
+        batch.is_editing_leaf(nodes, entries, edited, left, rest)
+      }
+    }
+
+    key = left.filings[0][left.depth]
     earlier = rest.partition_point(entry => entry.key < key)
+    proof leaves_are_passed(batch, entries, edited, left, rest, earlier)
     edited.extend(rest[..earlier])
     rest = rest[earlier..]
 
+    spec (pending, unedited) = (left, rest)
+    share = left.split_at(group_size(left.filings, left.depth))
+    proof share_is_next(pending, share, left, key)
     var below = Tree {}
     if rest.first() is some(entry) and entry.key == key {
       below = entry.below
       rest = rest[1..]
     }
 
-    below = edit_tree(edit pages, below, Batch { ..batch, filings, depth: batch.depth + 1 })
+    below = edit_tree(edit pages, below, Batch { ..share, depth: share.depth + 1 })
+    proof next_leaf_is_edited(batch, entries, edited, pending, unedited, share, left, key, below)
     if below.count > 0 { edited.push(Entry { key, below }) }
   }
 
+  proof leaves_run_out(batch, entries, edited, left, rest)
   edited.extend(rest)
   edited
 }
 
-// The contents of neighboring children that change are pooled, and then divided into new nodes. A
-// pool that's too small for a page takes in the next child, or at the end the one before it.
 fn edit_branch(
   edit pages: Pager,
   child_height: u8,
   children: [Entry],
   batch: Batch,
 ) -> List<Entry> {
-  var edited = List<Entry>(), pool = List<Entry>(), rest = copy batch
-  for index, child in children {
-    share = rest.split_before(children.get(index + 1)?.key)
-    if not share.filings.is_empty() and edit_node(edit pages, child.below, share) is some(changed) {
-      pool.append(changed.entries)
-    } else if needs_neighbor(pages, pool) {
-      pool.append(dissolve(edit pages, child.below))
-    } else {
-      edited.append(write_level(edit pages, child_height, pool))
-      pool.clear()
-      edited.push(child)
+  spec height = child_height + 1
+  proved require batch.is_sorted() and batch.depth < parts_per_fact
+  claim every nodes: Nodes {
+    if succeeds
+        and nodes.match_the_file()
+        and is_sound_branch(nodes, height, children, batch.depth) {
+      nodes.is_level(height, result)
+        and batch.turns_leaves(nodes, nodes.leaves(height, children), nodes.leaves(height, result))
     }
   }
 
-  if needs_neighbor(pages, pool) and edited.pop() is some(previous) {
-    pool = dissolve(edit pages, previous.below) + pool
+  proof edit_begins(batch, height, children)
+  var branch = NewBranch { child_height }, left = copy batch
+  for index, child in children {
+    invariant left.is_sorted() and left.depth == batch.depth and branch.child_height == child_height
+    invariant if 0 < index == children.size { left.filings.size == 0 }
+    invariant every nodes: Nodes {
+      if nodes.match_the_file() and is_sound_branch(nodes, height, children, batch.depth) {
+        batch.is_editing_branch(nodes, children, index, branch, left)
+      }
+    }
+
+    spec pending = left
+    share = left.split_before(children.get(index + 1)?.key)
+    changed = if share.filings.is_empty() {
+      none
+    } else {
+      edit_node(edit pages, child.below, share)
+    }
+
+    proof next_child_is_edited(batch, children, index, branch, pending, share, left, changed)
+    match changed {
+      some(new_child) => branch.add_changed(new_child.entries)
+      none => branch.add_unchanged(edit pages, child)
+    }
   }
 
-  edited + write_level(edit pages, child_height, pool)
+  proof children_run_out(batch, children, branch, left)
+  branch.finish(edit pages)
+}
+
+// The contents of neighboring children that change are pooled, and then divided into new nodes. A
+// pool that's too small for a page takes in the next child, or at the end the one before it.
+data NewBranch { child_height: u8, children: List<Entry> = [], pool: List<Entry> = [] }
+
+fn NewBranch.add_changed(edit self, take entries: List<Entry>) {
+  claim @child_height == old @child_height
+  claim every nodes: Nodes {
+    if (old self).is_level(nodes) and nodes.is_level(@child_height, entries) {
+      @is_level(nodes)
+        and @leaves(nodes) == (old self).leaves(nodes) + nodes.leaves(@child_height, entries)
+    }
+  }
+
+  proof contents.runs_join(@child_height, @pool, entries)
+  @pool.append(entries)
+}
+
+fn NewBranch.add_unchanged(edit self, edit pages: Pager, child: Entry) {
+  claim @child_height == old @child_height
+  claim every nodes: Nodes {
+    if succeeds
+        and nodes.match_the_file()
+        and (old self).is_level(nodes)
+        and nodes.is_level(@child_height + 1, [child]) {
+      @is_level(nodes)
+        and @leaves(nodes)
+          == (old self).leaves(nodes) + nodes.leaves(@child_height, nodes.at(child.below).entries)
+    }
+  }
+
+  if needs_neighbor(pages, @pool) { return @add_changed(dissolve(edit pages, child.below)) }
+
+  @write_pool(edit pages)
+  proof contents.runs_join(@child_height + 1, @children, [child])
+  @children.push(child)
+}
+
+fn NewBranch.write_pool(edit self, edit pages: Pager) {
+  claim @child_height == old @child_height
+  claim if succeeds { @pool.is_empty() }
+  claim every nodes: Nodes {
+    if succeeds and nodes.match_the_file() and (old self).is_level(nodes) {
+      nodes.spans(@child_height + 1, @children, (old self).leaves(nodes))
+    }
+  }
+
+  written = write_level(edit pages, @child_height, @pool)
+  proof contents.runs_join(@child_height + 1, @children, written)
+  @children.append(written)
+  @pool.clear()
+}
+
+fn NewBranch.finish(take self, edit pages: Pager) -> List<Entry> {
+  claim every nodes: Nodes {
+    if succeeds and nodes.match_the_file() and @is_level(nodes) {
+      nodes.spans(@child_height + 1, result, @leaves(nodes))
+    }
+  }
+
+  spec given = self
+  if needs_neighbor(pages, @pool) and @children.pop() is some(previous) {
+    entries = dissolve(edit pages, previous.below)
+    prove @children + [previous] == given.children
+    proof contents.runs_join(@child_height + 1, @children, [previous])
+    proof contents.runs_join(@child_height, entries, @pool)
+    @pool = entries + @pool
+  }
+
+  @write_pool(edit pages)
+  @children
 }
 
 // Writes a tree's top node, with levels added above it or dropped as its size calls for.

@@ -22,6 +22,7 @@ pub proof fn level_keeps_first_key(nodes: Nodes, height: Int, entries: [Entry]) 
 
 pub proof fn levels_join(nodes: Nodes, height: Int, a: [Entry], b: [Entry]) {
   decreases a.size
+
   claim nodes.leaves(height, a + b) == nodes.leaves(height, a) + nodes.leaves(height, b)
   claim nodes.is_level(height, a + b) == (nodes.is_level(height, a) and nodes.is_level(height, b))
 
@@ -183,4 +184,40 @@ pub proof fn run_splits(height: Int, entries: [Entry], at: Int) {
   }
 
   prove entries[..at] + entries[at..] == entries
+}
+
+pub proof fn level_keeps_total(nodes: Nodes, height: Int, entries: [Entry]) {
+  require nodes.is_level(height, entries)
+  decreases (height, entries.size)
+  claim total(nodes.leaves(height, entries)) == total(entries)
+
+  if height > 0 and entries.size > 0 {
+    level_keeps_total(nodes, height - 1, nodes.at(entries[0].below).entries)
+    level_keeps_total(nodes, height, entries[1..])
+  }
+}
+
+pub proof fn sound_leaves_join(nodes: Nodes, depth: Int, a: [Entry], b: [Entry]) {
+  require nodes.are_sound(a, depth), nodes.are_sound(b, depth)
+  require every x in a {
+    every y in b { x.key < y.key }
+  }
+
+  claim nodes.are_sound(a + b, depth)
+
+  unfold nodes.are_sound(a, depth)
+  unfold nodes.are_sound(b, depth)
+  unfold nodes.are_sound(a + b, depth)
+}
+
+pub proof fn sound_leaves_split(nodes: Nodes, depth: Int, a: [Entry], b: [Entry]) {
+  require nodes.are_sound(a + b, depth)
+  claim nodes.are_sound(a, depth) and nodes.are_sound(b, depth)
+  claim is_ascending(a) and is_ascending(b)
+  claim if b.size > 0 { are_before(a, b[0].key) and are_from(b, b[0].key) }
+
+  unfold nodes.are_sound(a, depth)
+  unfold nodes.are_sound(b, depth)
+  unfold nodes.are_sound(a + b, depth)
+  ascending_splits(a, b)
 }
