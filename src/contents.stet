@@ -4,8 +4,9 @@
 // says what each link leads to, on condition that the reads and writes so far agree with it.
 part proofs/levels
 
+import ./fact { Fact }
 import ./node { Entry, Link, Node, Tree }
-import ./order { Filing }
+import ./order { Filing, Order }
 import ./tree { parts_per_fact }
 import ./tree_edit
 
@@ -110,6 +111,18 @@ pub spec fn total(entries: [Entry]) -> Int { entries.sum(entry => entry.below.co
 // These entries make a good level of a tree, over exactly these leaves.
 pub spec fn Nodes.spans(self, height: Int, entries: [Entry], leaves: [Entry]) -> Bool {
   @is_level(height, entries) and @leaves(height, entries) == leaves
+}
+
+pub spec fn Nodes.have_in(self, trees: [Tree; 3], order: Order, fact: Fact) -> Bool {
+  @holds(trees[Int(order)], 0, order.filing(fact))
+}
+
+// The first rule: each order's tree is sound, and they all have the same facts.
+pub spec fn Nodes.orders_agree(self, trees: [Tree; 3]) -> Bool {
+  every order: Order {
+    @is_sound(trees[Int(order)], 0)
+      and every fact: Fact { @have_in(trees, order, fact) == @have_in(trees, :spv, fact) }
+  }
 }
 
 // Sorted by their parts from `depth` on.

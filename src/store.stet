@@ -1,6 +1,7 @@
 // A store is a folder with a file of pages and a root file. A change writes pages that aren't in
 // use, syncs them, and then replaces the root file. So there's nothing to repair after a kill.
 import io
+import ./contents { Nodes }
 import ./fact { Fact }
 import ./names { Aliases, Progress }
 import ./node { Tree }
@@ -12,10 +13,12 @@ import ./tree_edit { Action }
 
 pub type Store {
   pub readonly pages: Pager,
-  trees: [Tree; 3],
+  pub readonly trees: [Tree; 3],
   pub aliases: Aliases,
   pub unfinished: Progress?,  // a merge that has facts left to refile
 }
+
+pub spec fn Store.has(self, nodes: Nodes, fact: Fact) -> Bool { nodes.have_in(@trees, :spv, fact) }
 
 pub type NoStore {}
 
@@ -48,7 +51,7 @@ pub fn view<T: Owned, E>(folder: Path, look: fn(Store) -> T fails E) -> T {
 }
 
 // Saves all that `work` does, or nothing if it fails. So `work` must pass on any failure of the
-// store's methods, which may leave the orders half changed in memory.
+// store's methods, which may have released pages that the orders still use.
 pub fn change<T: Owned, E>(folder: Path, work: fn(edit Store) -> T fails E) -> T {
   claim before read_root(_) { lock(folder, false) returned _ } except [work]
 
@@ -146,11 +149,42 @@ pub fn Store.scan(self, plan: Plan, visit: fn(Fact) -> Flow) {
 
 // Adds or removes the facts in all three orders, and returns how many were really added or removed.
 pub fn Store.apply(edit self, action: Action, facts: [Fact]) -> Int {
-  count_before = @tree(:spv).count
-  for order in Order.all {
-    filings = facts.map(fact => order.filing(fact))
-    @trees[Int(order)] = tree_edit.apply(edit @pages, @trees[Int(order)], action, filings)
+  claim if fails { @trees == old @trees }
+  claim identical(@aliases, old @aliases) and @unfinished == old @unfinished
+  claim every nodes: Nodes {
+    if succeeds and nodes.match_the_file() and nodes.orders_agree(old @trees) {
+      nodes.orders_agree(@trees) and every fact: Fact {
+        @has(nodes, fact)
+          == if facts.has(fact) { action is :add } else { (old self).has(nodes, fact) }
+      }
+    }
   }
 
+  count_before = @tree(:spv).count
+  @trees = [
+    apply_in(edit @pages, @trees[0], :spv, action, facts),
+    apply_in(edit @pages, @trees[1], :pvs, action, facts),
+    apply_in(edit @pages, @trees[2], :vsp, action, facts),
+  ]
+
   (@tree(:spv).count - count_before).abs()
+}
+
+fn apply_in(edit pages: Pager, before: Tree, order: Order, action: Action, facts: [Fact]) -> Tree {
+  claim every nodes: Nodes {
+    if succeeds and nodes.match_the_file() and nodes.is_sound(before, 0) {
+      nodes.is_sound(result, 0) and every fact: Fact {
+        nodes.holds(result, 0, order.filing(fact))
+          == if facts.has(fact) {
+            action is :add
+          } else {
+            nodes.holds(before, 0, order.filing(fact))
+          }
+      }
+    }
+  }
+
+  filings = facts.map(fact => order.filing(fact))
+  prove every fact: Fact { filings.has(order.filing(fact)) == facts.has(fact) }
+  tree_edit.apply(edit pages, before, action, filings)
 }
