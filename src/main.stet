@@ -3,10 +3,12 @@ import cli
 import io
 import system
 import ./commands { Pace }
+import ./contents { Nodes }
 import ./fact { Part, Pattern }
 import ./input
 import ./merging
 import ./pager
+import ./root
 import ./store
 
 // No command has a way to write that gets around the claims on `write_page` and `commit`.
@@ -18,6 +20,24 @@ claim never uses files except [
   store.Store.commit,
   pager.Pager.write_page,
 ]
+
+// Whatever the command, a root is saved only if its three orders have the same facts. That's on
+// condition that they did in the root before it, and that nodes read back as they were written.
+claim before root.Root.encode(saving) inside store.create, store.change {
+  every nodes: Nodes {
+    if nodes.match_the_file()
+        and every root.decode(_) returned saved { nodes.orders_agree(saved.trees) } {
+      nodes.orders_agree(saving.trees)
+    }
+  }
+}
+
+claim before io.save(_, bytes, _) inside store.create, store.change {
+  last root.Root.encode returned encoded and bytes == encoded
+}
+
+// No command carries on after a batch has failed partway.
+claim before store.Store.commit(_, _) inside store.change { store.Store.apply never failed }
 
 // Keeps facts about buildings in the folder STORE. A fact has a subject, a property and a value.
 data Options { folder: cli.File, command: Command }
