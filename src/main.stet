@@ -32,6 +32,13 @@ claim before root.Root.encode(saving) inside store.create, store.change {
   }
 }
 
+// The old name of an unfinished merge is always an alias of the kept one, which lookups rely on.
+claim before root.Root.encode(saving) inside store.create, store.change {
+  if every root.decode(_) returned saved { saved.aliases.lead_through(saved.unfinished) } {
+    saving.aliases.lead_through(saving.unfinished)
+  }
+}
+
 claim before io.save(_, bytes, _) inside store.create, store.change {
   last root.Root.encode returned encoded and bytes == encoded
 }

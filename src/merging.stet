@@ -1,7 +1,8 @@
 // Carries out a merge in steps. Each step is one change to the store, and the facts that are still
 // filed under the duplicate are its list of what's left to do.
+import ./contents { Nodes }
 import ./fact { Fact }
-import ./names { Merge, Progress }
+import ./names { Merge, Progress, mentions }
 import ./order { Order, Plan }
 import ./store { Store }
 
@@ -20,6 +21,18 @@ pub type Stage = unfinished(Progress) | finished(Progress) | nothing_to_do
 
 // Records the merge, and moves no facts yet. It's safe to ask for the same merge again.
 pub fn begin(edit store: Store, duplicate: Str, target: Str) -> Stage {
+  claim store.trees == old store.trees
+
+  // A refused merge changes nothing, and nor does any while another is unfinished.
+  claim if fails or old store.unfinished is not none {
+    identical(store.aliases, old store.aliases) and store.unfinished == old store.unfinished
+  }
+
+  // After a merge is accepted, the duplicate stands for what the target stood for.
+  claim if succeeds {
+    store.aliases.leads(duplicate, (old store.aliases).resolve(target))
+  }
+
   if duplicate == target { fail Refusal.same_name }
 
   kept: Text = store.aliases.resolve(target)
@@ -38,7 +51,7 @@ pub fn begin(edit store: Store, duplicate: Str, target: Str) -> Stage {
 
   if store.unfinished is some(other) { fail Refusal.busy(other.merge) }
   for name in [merge.duplicate, merge.kept] {
-    if filed_under(store, name, limit: 1).is_empty() { fail Refusal.unknown_name(name) }
+    if not store.uses(name) { fail Refusal.unknown_name(name) }
   }
 
   store.aliases.record(merge)
@@ -56,8 +69,55 @@ fn stage_of(store: Store, merge: Merge) -> Stage {
 
 pub type StepSize = Int where it >= 1
 
+spec fn was_found(fact: Fact) -> Bool {
+  any filed_under(_, _, _) returned found { found.has(fact) }
+}
+
+spec fn was_made_by(merge: Merge, fact: Fact) -> Bool {
+  any filed_under(_, _, _) returned found {
+    any source in found { merge.apply(source) == fact }
+  }
+}
+
 // Refiles up to `size` facts. Another run may have finished the merge since this one's last step.
 pub fn step(edit store: Store, merge: Merge, size: StepSize) -> Stage {
+  claim identical(store.aliases, old store.aliases)
+  claim if succeeds {
+    match result {
+      :unfinished(progress) => store.unfinished == progress and progress.merge == merge
+      :finished(_) => store.unfinished is none
+      :nothing_to_do => store.unfinished == old store.unfinished and store.trees == old store.trees
+    }
+  }
+
+  claim if succeeds {
+    (result is :nothing_to_do) == ((old store.unfinished)?.merge != merge)
+  }
+
+  claim every nodes: Nodes {
+    if succeeds and nodes.match_the_file() and nodes.orders_agree(old store.trees) {
+      nodes.orders_agree(store.trees) and every fact: Fact {
+        spec was_there = (old store).has(nodes, fact)
+        spec is_there = store.has(nodes, fact)
+
+        // No fact is lost, and the only new ones are what the facts that were found become.
+        (if was_there { is_there or store.has(nodes, merge.apply(fact)) })
+          and (if is_there and not was_there { was_made_by(merge, fact) })
+      }
+    }
+  }
+
+  // What was found under the old name is gone, and the merge ends only when nothing is left there.
+  claim every nodes: Nodes {
+    if succeeds and nodes.match_the_file() and nodes.orders_agree(old store.trees) {
+      every fact: Fact {
+        if store.has(nodes, fact) and mentions(fact, merge.duplicate) {
+          result is not :finished(_) and not was_found(fact)
+        }
+      }
+    }
+  }
+
   :unfinished(before) = stage_of(store, merge) else return :nothing_to_do
 
   facts = filed_under(store, merge.duplicate, limit: size)
@@ -70,7 +130,7 @@ pub fn step(edit store: Store, merge: Merge, size: StepSize) -> Stage {
     collapsed: before.collapsed + removed - moved,
   }
 
-  if filed_under(store, merge.duplicate, limit: 1).is_empty() {
+  if not store.uses(merge.duplicate) {
     store.unfinished = none
     return :finished(progress)
   }

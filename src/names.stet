@@ -91,6 +91,14 @@ pub spec fn Aliases.leads(self, name: Str, meant: Str) -> Bool {
   if @kept_for.has(name) { @kept_for[name] == meant } else { name == meant }
 }
 
+pub spec fn Aliases.lead_through(self, unfinished: Progress?) -> Bool {
+  if unfinished is some(progress) {
+    @leads(progress.merge.duplicate, progress.merge.kept)
+  } else {
+    true
+  }
+}
+
 pub fn Aliases.resolve(self, name: Str) -> Str {
   claim @leads(name, result) and not @kept_for.has(result)
 

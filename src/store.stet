@@ -3,7 +3,7 @@
 import io
 import ./contents { Nodes }
 import ./fact { Fact }
-import ./names { Aliases, Progress }
+import ./names { Aliases, Progress, mentions }
 import ./node { Tree }
 import ./order { Order, Plan }
 import ./pager { Damage, PageSize, Pager }
@@ -140,7 +140,39 @@ fn Store.commit(self, folder: Path) {
 pub fn Store.tree(self, order: Order) -> read Tree { @trees[Int(order)] }
 
 pub fn Store.count(self, plan: Plan) -> Size {
+  claim every nodes: Nodes {
+    if succeeds
+        and nodes.match_the_file()
+        and nodes.orders_agree(@trees)
+        and plan.prefix.size <= tree.parts_per_fact {
+      spec found = nodes.below(@tree(plan.order), plan.prefix)
+      result == found.count and nodes.is_sound(found, plan.prefix.size)
+    }
+  }
+
   tree.below(@pages, @tree(plan.order), plan.prefix).count
+}
+
+// Whether any fact has `name` as one of its parts. Each part leads one of the orders.
+pub fn Store.uses(self, name: Str) -> Bool {
+  claim every nodes: Nodes {
+    if succeeds and nodes.match_the_file() and nodes.orders_agree(@trees) and not result {
+      every fact: Fact { not (@has(nodes, fact) and mentions(fact, name)) }
+    }
+  }
+
+  @begins_a_fact(:spv, name) or @begins_a_fact(:pvs, name) or @begins_a_fact(:vsp, name)
+}
+
+fn Store.begins_a_fact(self, order: Order, name: Str) -> Bool {
+  claim every nodes: Nodes {
+    if succeeds and nodes.match_the_file() and nodes.orders_agree(@trees) and not result {
+      every fact: Fact { not (@has(nodes, fact) and fact.get(order.first) == name) }
+    }
+  }
+
+  proof contents.empty_trees_hold_nothing(@tree(order), name)
+  @count(Plan { order, prefix: [name] }) > 0
 }
 
 pub fn Store.scan(self, plan: Plan, visit: fn(Fact) -> Flow) {

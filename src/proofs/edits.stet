@@ -78,21 +78,6 @@ spec fn Batch.precedes(self, leaves: [Entry], later: Batch, later_leaves: [Entry
   }
 }
 
-proof fn empty_tree_holds_nothing(nodes: Nodes, empty: Tree, depth: Int, filing: Filing) {
-  require empty.count == 0, nodes.is_sound(empty, depth)
-  decreases parts_per_fact - depth
-  claim not nodes.holds(empty, depth, filing)
-
-  if 0 <= depth < parts_per_fact {
-    unfold nodes.is_sound(empty, depth)
-    unfold nodes.are_sound(nodes.leaves_of(empty), depth)
-    contents.level_keeps_total(nodes, nodes.at(empty).height, nodes.at(empty).entries)
-    prove nodes.leaves_of(empty).size == 0
-    contents.empty_tree_is_sound(nodes, depth + 1)
-    empty_tree_holds_nothing(nodes, Tree {}, depth + 1, filing)
-  }
-}
-
 proof fn edits_join(
   nodes: Nodes,
   whole: Batch,
@@ -372,8 +357,10 @@ proof fn one_leaf_is_edited(nodes: Nodes, share: Batch, key: Str, before: Tree, 
       and leaves_hold(nodes, leaf_for(key, after), depth, filing)
         == (filing[depth] == key and nodes.holds(after, depth + 1, filing))
   } by {
-    empty_tree_holds_nothing(nodes, Tree {}, depth + 1, filing)
-    if after.count == 0 { empty_tree_holds_nothing(nodes, after, depth + 1, filing) }
+    contents.empty_tree_holds_nothing(nodes, Tree {}, depth + 1, filing)
+    if after.count == 0 {
+      contents.empty_tree_holds_nothing(nodes, after, depth + 1, filing)
+    }
   }
 }
 

@@ -221,3 +221,31 @@ pub proof fn sound_leaves_split(nodes: Nodes, depth: Int, a: [Entry], b: [Entry]
   unfold nodes.are_sound(a + b, depth)
   ascending_splits(a, b)
 }
+
+pub proof fn empty_tree_holds_nothing(nodes: Nodes, empty: Tree, depth: Int, filing: Filing) {
+  require empty.count == 0, nodes.is_sound(empty, depth)
+  decreases parts_per_fact - depth
+  claim not nodes.holds(empty, depth, filing)
+
+  if 0 <= depth < parts_per_fact {
+    unfold nodes.is_sound(empty, depth)
+    unfold nodes.are_sound(nodes.leaves_of(empty), depth)
+    level_keeps_total(nodes, nodes.at(empty).height, nodes.at(empty).entries)
+    prove nodes.leaves_of(empty).size == 0
+    empty_tree_is_sound(nodes, depth + 1)
+    empty_tree_holds_nothing(nodes, Tree {}, depth + 1, filing)
+  }
+}
+
+pub proof fn empty_trees_hold_nothing(top: Tree, name: Str) {
+  claim every nodes: Nodes {
+    every filing: Filing {
+      spec found = nodes.below(top, [name])
+      if found.count == 0 and nodes.is_sound(found, 1) and filing[0] == name {
+        not nodes.holds(top, 0, filing)
+      }
+    }
+  } by {
+    empty_tree_holds_nothing(nodes, nodes.below(top, [name]), 1, filing)
+  }
+}
