@@ -2,7 +2,7 @@
 //
 // A proof can't see into a file. So a claim about a tree is made for `every nodes: Nodes`, which
 // says what each link leads to, on condition that the reads and writes so far agree with it.
-part proofs/levels
+part proofs/levels, proofs/scans
 
 import ./fact { Fact }
 import ./node { Entry, Link, Node, Tree }

@@ -176,7 +176,7 @@ fn Store.begins_a_fact(self, order: Order, name: Str) -> Bool {
 }
 
 pub fn Store.scan(self, plan: Plan, visit: fn(Fact) -> Flow) {
-  tree.scan(@pages, @tree(plan.order), plan.prefix, filing => visit(plan.order.fact(filing)))
+  _ = tree.scan(@pages, @tree(plan.order), plan.prefix, filing => visit(plan.order.fact(filing)))
 }
 
 // Adds or removes the facts in all three orders, and returns how many were really added or removed.

@@ -1,5 +1,5 @@
 // Reads a nested tree. node.stet describes its shape.
-import ./contents { Nodes, under }
+import ./contents { Nodes, comes_before, total, under }
 import ./node { Node, Tree }
 import ./order { Filing }
 import ./pager { Pager }
@@ -59,24 +59,77 @@ fn below_part(pages: Pager, tree: Tree, part: Str) -> Tree {
 pub type Flow = go_on | stop
 
 // Visits the filings that begin with `prefix`, in order, until `visit` says to stop.
-pub fn scan(pages: Pager, tree: Tree, prefix: [Text], visit: fn(Filing) -> Flow) {
+pub fn scan(pages: Pager, tree: Tree, prefix: [Text], visit: fn(Filing) -> Flow) -> Flow {
+  require prefix.size <= parts_per_fact
+  claim before hand_over(filing, _) {
+    every nodes: Nodes {
+      if nodes.match_the_file() and nodes.is_sound(tree, 0) {
+        filing.starts_with(prefix) and nodes.holds(tree, 0, filing)
+      }
+    }
+  }
+
+  // Unless it's stopped, it visits each of them once, and they're as many as the stored count says.
+  claim every nodes: Nodes {
+    if succeeds and result is :go_on and nodes.match_the_file() and nodes.is_sound(tree, 0) {
+      hand_over.calls.size == nodes.below(tree, prefix).count and every filing: Filing {
+        hand_over(filing).calls.size
+          == Int(filing.starts_with(prefix) and nodes.holds(tree, 0, filing))
+      }
+    }
+  }
+
   var leading: Filing = ["", "", ""]
   for depth, part in prefix { leading[depth] = part }
-  _ = walk(pages, below(pages, tree, prefix), leading, prefix.size, visit)
+  proof contents.scan_begins(tree, prefix, leading)
+  walk(pages, below(pages, tree, prefix), leading, prefix.size, visit)
 }
 
 // `tree` is below the first `depth` parts of `leading`.
 fn walk(pages: Pager, tree: Tree, leading: Filing, depth: Int, visit: fn(Filing) -> Flow) -> Flow {
+  proved require 0 <= depth <= parts_per_fact
+  claim before hand_over(filing, _) {
+    every nodes: Nodes {
+      if nodes.match_the_file() and nodes.is_sound(tree, depth) {
+        nodes.covers(tree, leading, depth, filing)
+      }
+    }
+  }
+
+  claim every nodes: Nodes {
+    if succeeds and result is :go_on and nodes.match_the_file() and nodes.is_sound(tree, depth) {
+      hand_over.calls.size == tree.count and every filing: Filing {
+        hand_over(filing).calls.size == Int(nodes.covers(tree, leading, depth, filing))
+      }
+    }
+  }
+
+  proof contents.walk_begins(tree, depth)
   if tree.count == 0 { return :go_on }
-  if depth == parts_per_fact { return visit(leading) }
+  if depth == parts_per_fact { return hand_over(leading, visit) }
 
   current = load(pages, tree)
   next_depth = if current.height == 0 { depth + 1 } else { depth }
-  for entry in current.entries {
-    var filing = copy leading
-    filing[depth] = entry.key
-    if walk(pages, entry.below, filing, next_depth, visit) is :stop { return :stop }
+  for index, entry in current.entries {
+    invariant every nodes: Nodes {
+      if nodes.match_the_file() and nodes.is_sound(tree, depth) {
+        hand_over.calls.size == total(current.entries[..index]) and every filing: Filing {
+          hand_over(filing).calls.size == Int(
+            nodes.covers(tree, leading, depth, filing)
+              and comes_before(filing, depth, current.entries, index)
+          )
+        }
+      }
+    }
+
+    var next = copy leading
+    next[depth] = entry.key
+    proof contents.walk_goes_on(tree, current, leading, depth, index, next)
+    if walk(pages, entry.below, next, next_depth, visit) is :stop { return :stop }
   }
 
   :go_on
 }
+
+// A claim can't name the calls of `visit`, but it can name these.
+fn hand_over(filing: Filing, visit: fn(Filing) -> Flow) -> Flow { visit(filing) }

@@ -2,7 +2,7 @@
 // is written once, to new pages, so the old tree stays whole.
 part proofs/edits
 
-import ./contents { Nodes, is_sorted_from, total, under }
+import ./contents { Nodes, is_sorted_from, is_sound_branch, total, under }
 import ./node { Entry, Node, Tree }
 import ./order { Filing }
 import ./pager { Pager }

@@ -23,7 +23,7 @@ fn Sample.apply(edit self, action: Action, rows: [Row]) {
 
 fn Sample.rows(self, root: Tree, prefix: [Text] = []) -> List<Row> {
   var rows = List<Row>()
-  tree.scan(@pages, root, prefix, filing => {
+  _ = tree.scan(@pages, root, prefix, filing => {
     rows.push([filing[0], filing[1], filing[2]])
     :go_on
   })

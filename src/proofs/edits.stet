@@ -419,52 +419,12 @@ proof fn next_leaf_is_edited(
 
 // The loop in `edit_branch`.
 
-spec fn is_sound_branch(nodes: Nodes, height: Int, children: [Entry], depth: Int) -> Bool {
-  children.size > 0
-    and nodes.is_level(height, children)
-    and nodes.are_sound(nodes.leaves(height, children), depth)
-}
-
 // `changed` is what the batch makes of this node, or none if it leaves the node as it is.
 spec fn Batch.turns_node(self, nodes: Nodes, before: Tree, changed: Node?) -> Bool {
   after = changed else nodes.at(before)
   after.height == nodes.at(before).height
     and nodes.is_level(after.height, after.entries)
     and @turns_leaves(nodes, nodes.leaves_of(before), nodes.leaves(after.height, after.entries))
-}
-
-proof fn child_is_sound(nodes: Nodes, height: Int, children: [Entry], index: Int, depth: Int) {
-  require height >= 0,
-    0 <= index < children.size,
-    is_sound_branch(nodes, height + 1, children, depth)
-
-  spec child = children[index].below
-  spec later = nodes.leaves(height + 1, children[index + 1..])
-  claim nodes.is_sound(child, depth) and nodes.at(child).height == height
-  claim nodes.is_level(height + 1, [children[index]])
-    and nodes.are_sound(nodes.leaves_of(child), depth)
-  claim nodes.leaves(height + 1, [children[index]]) == nodes.leaves_of(child)
-  claim nodes.leaves(height + 1, children[index..]) == nodes.leaves_of(child) + later
-  claim if children.get(index + 1) is some(next) {
-    contents.are_before(nodes.leaves_of(child), next.key) and contents.are_from(later, next.key)
-  }
-
-  prove children[..index] + children[index..] == children
-  contents.levels_join(nodes, height + 1, children[..index], children[index..])
-  contents.sound_leaves_split(
-    nodes,
-    depth,
-    nodes.leaves(height + 1, children[..index]),
-    nodes.leaves(height + 1, children[index..]),
-  )
-  prove children[index..][1..] == children[index + 1..]
-  contents.sound_leaves_split(nodes, depth, nodes.leaves_of(child), later)
-  if index + 1 < children.size {
-    contents.level_keeps_first_key(nodes, height + 1, children[index + 1..])
-  }
-
-  unfold nodes.is_sound(child, depth)
-  unfold nodes.are_sound(nodes.leaves_of(child), depth)
 }
 
 spec fn NewBranch.is_level(self, nodes: Nodes) -> Bool {
@@ -534,7 +494,7 @@ proof fn next_child_is_edited(
     after = changed else nodes.at(child.below)
     own = nodes.leaves_of(child.below)
     later = nodes.leaves(height, children[index + 1..])
-    child_is_sound(nodes, branch.child_height, children, index, pending.depth)
+    contents.child_is_sound(nodes, branch.child_height, children, index, pending.depth)
     if share.filings.size == 0 { empty_batch_changes_nothing(nodes, share, own) }
     if share.turns_node(nodes, child.below, changed)
         and batch.is_editing_branch(nodes, children, index, branch, pending) {

@@ -249,3 +249,43 @@ pub proof fn empty_trees_hold_nothing(top: Tree, name: Str) {
     empty_tree_holds_nothing(nodes, nodes.below(top, [name]), 1, filing)
   }
 }
+
+pub spec fn is_sound_branch(nodes: Nodes, height: Int, children: [Entry], depth: Int) -> Bool {
+  children.size > 0
+    and nodes.is_level(height, children)
+    and nodes.are_sound(nodes.leaves(height, children), depth)
+}
+
+pub proof fn child_is_sound(nodes: Nodes, height: Int, children: [Entry], index: Int, depth: Int) {
+  require height >= 0,
+    0 <= index < children.size,
+    is_sound_branch(nodes, height + 1, children, depth)
+
+  spec child = children[index].below
+  spec later = nodes.leaves(height + 1, children[index + 1..])
+  claim nodes.is_sound(child, depth) and nodes.at(child).height == height
+  claim nodes.is_level(height + 1, [children[index]])
+    and nodes.are_sound(nodes.leaves_of(child), depth)
+  claim nodes.leaves(height + 1, [children[index]]) == nodes.leaves_of(child)
+  claim nodes.leaves(height + 1, children[index..]) == nodes.leaves_of(child) + later
+  claim if children.get(index + 1) is some(next) {
+    are_before(nodes.leaves_of(child), next.key) and are_from(later, next.key)
+  }
+
+  prove children[..index] + children[index..] == children
+  levels_join(nodes, height + 1, children[..index], children[index..])
+  sound_leaves_split(
+    nodes,
+    depth,
+    nodes.leaves(height + 1, children[..index]),
+    nodes.leaves(height + 1, children[index..]),
+  )
+  prove children[index..][1..] == children[index + 1..]
+  sound_leaves_split(nodes, depth, nodes.leaves_of(child), later)
+  if index + 1 < children.size {
+    level_keeps_first_key(nodes, height + 1, children[index + 1..])
+  }
+
+  unfold nodes.is_sound(child, depth)
+  unfold nodes.are_sound(nodes.leaves_of(child), depth)
+}
