@@ -1,13 +1,30 @@
 // The facts as volunteers see them. An alias stands for its kept name, and a merge shows as
 // complete from the moment that it begins, however many of its steps are left.
+import ./contents { Nodes }
 import ./fact { Fact, Part, Pattern }
 import ./merging
 import ./names { Merge }
 import ./order { Plan }
 import ./store { Store }
+import ./tree
 
 // Returns how many of the facts were new.
 pub fn add(edit store: Store, take facts: List<Fact>) -> Int {
+  spec given = (old facts).map(fact => (old store).aliases.resolve_fact(fact))
+
+  // Nothing else is added or lost. During a merge, a fact that a later step will bring is left out.
+  claim every nodes: Nodes {
+    if succeeds and nodes.match_the_file() and nodes.orders_agree(old store.trees) {
+      nodes.orders_agree(store.trees) and every fact: Fact {
+        if given.has(fact) and not (old store).has(nodes, fact) {
+          store.has(nodes, fact) or old store.unfinished is not none
+        } else {
+          store.has(nodes, fact) == (old store).has(nodes, fact)
+        }
+      }
+    }
+  }
+
   for edit fact in facts { fact = store.aliases.resolve_fact(fact) }
   if store.unfinished?.merge is some(merge) {
     to_come = Set.of(merging.filed_under(store, merge.duplicate).map(fact => merge.apply(fact)))
@@ -19,6 +36,18 @@ pub fn add(edit store: Store, take facts: List<Fact>) -> Int {
 
 // Returns whether the fact was there.
 pub fn remove(edit store: Store, fact: Fact) -> Bool {
+  claim every nodes: Nodes {
+    if succeeds
+        and nodes.match_the_file()
+        and nodes.orders_agree(old store.trees)
+        and old store.unfinished is none {
+      every other: Fact {
+        store.has(nodes, other)
+          == ((old store).has(nodes, other) and other != store.aliases.resolve_fact(fact))
+      }
+    }
+  }
+
   resolved = store.aliases.resolve_fact(fact)
   var copies: List<Fact> = [resolved]
   if store.unfinished?.merge is some(merge) {
@@ -35,8 +64,31 @@ pub fn remove(edit store: Store, fact: Fact) -> Bool {
   store.apply(:remove, copies) > 0
 }
 
+// Whether a stored fact is one that was asked for, or will be when the merge has finished.
+spec fn is_match(store: Store, asked: Pattern, fact: Fact) -> Bool {
+  shown = if store.unfinished is some(progress) { progress.merge.apply(fact) } else { fact }
+  store.aliases.resolve_pattern(asked).matches(shown)
+}
+
+spec fn was_scanned_for(fact: Fact) -> Bool {
+  any Store.scan(_, plan, _) returned _ { plan.selects(fact) }
+}
+
 // Visits each matching fact once, sorted by the order that the pattern's plan names.
 pub fn find(store: Store, asked: Pattern, visit: fn(Fact)) {
+  // It reads only the parts of an order whose facts all match, and all that have a match.
+  claim before Store.scan(_, plan, _) {
+    every fact: Fact {
+      if store.aliases.lead_through(store.unfinished) and plan.selects(fact) {
+        is_match(store, asked, fact)
+      }
+    }
+  } except [visit]
+
+  claim every fact: Fact {
+    if succeeds and is_match(store, asked, fact) { was_scanned_for(fact) }
+  } except [visit]
+
   pattern = store.aliases.resolve_pattern(asked)
   plan = order.plan(pattern)
   merge = store.unfinished?.merge else return scan_all(store, plan, visit)
@@ -49,6 +101,18 @@ pub fn find(store: Store, asked: Pattern, visit: fn(Fact)) {
 }
 
 pub fn count(store: Store, pattern: Pattern) -> Int {
+  // It's the count that's stored for the known parts, and no fact is read.
+  claim if store.unfinished is none { tree.scan never called }
+  claim every nodes: Nodes {
+    spec plan = order.plan(store.aliases.resolve_pattern(pattern))
+    if succeeds
+        and nodes.match_the_file()
+        and nodes.orders_agree(store.trees)
+        and store.unfinished is none {
+      result == nodes.below(store.tree(plan.order), plan.prefix).count
+    }
+  }
+
   if store.unfinished is none {
     return store.count(order.plan(store.aliases.resolve_pattern(pattern)))
   }
@@ -88,8 +152,19 @@ pub fn conflicts(store: Store, subject: Text?, visit: fn(Fact)) {
 
 // The stored facts that will match `pattern` when the merge has finished.
 fn stored_sources(store: Store, merge: Merge, pattern: Pattern) -> List<Fact> {
+  claim every fact: Fact {
+    if succeeds and pattern.matches(merge.apply(fact)) { was_scanned_for(fact) }
+  }
+
   var facts = List<Fact>()
-  for source in merge.sources(pattern) {
+  sources = merge.sources(pattern)
+  for done, source in sources {
+    invariant every fact: Fact {
+      every i in 0..done {
+        if sources[i].matches(fact) { was_scanned_for(fact) }
+      }
+    }
+
     scan_all(store, order.plan(source), fact => facts.push(fact))
   }
 

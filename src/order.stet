@@ -31,6 +31,8 @@ pub proof fn every_order_gives_the_fact_back(order: Order, fact: Fact) {
 // Where a lookup reads: the filings in `order` that begin with `prefix`.
 pub data Plan { order: Order, prefix: List<Text> = [] }
 
+pub spec fn Plan.selects(self, fact: Fact) -> Bool { @order.filing(fact).starts_with(@prefix) }
+
 table order_for(knows_subject: Bool, knows_property: Bool, knows_value: Bool) -> Order {
   false | true  | _    => :pvs
   _     | false | true => :vsp
@@ -39,9 +41,7 @@ table order_for(knows_subject: Bool, knows_property: Bool, knows_value: Bool) ->
 
 pub fn plan(pattern: Pattern) -> Plan {
   // The lookup misses no match, and has nothing to filter out.
-  claim every fact: Fact {
-    result.order.filing(fact).starts_with(result.prefix) == pattern.matches(fact)
-  }
+  claim every fact: Fact { result.selects(fact) == pattern.matches(fact) }
 
   order =
     order_for(pattern.subject is not none, pattern.property is not none, pattern.value is not none)

@@ -176,6 +176,12 @@ fn Store.begins_a_fact(self, order: Order, name: Str) -> Bool {
 }
 
 pub fn Store.scan(self, plan: Plan, visit: fn(Fact) -> Flow) {
+  claim before tree.scan(_, top, prefix, _) {
+    top == @tree(plan.order) and prefix == plan.prefix
+  } except [visit]
+
+  claim if succeeds { tree.scan.calls.size == 1 } except [visit]
+
   _ = tree.scan(@pages, @tree(plan.order), plan.prefix, filing => visit(plan.order.fact(filing)))
 }
 
