@@ -184,6 +184,33 @@ test "a damaged page gives no answer" with scenarios {
   })
 }
 
+type Mishap = flipped_bit | zeroed | misplaced
+
+test "whichever page is damaged, check says so, and a lookup is right or says so" with scenarios {
+  with_store(() => {
+    expect run_command("db import -", input: large_survey()).exit_code == 0
+    lookups = ["find", "find -p ramp", "find -v yes", "count -s library"]
+    answers = lookups.map(lookup => facts(lookup))
+
+    // This import freed no pages, so they're all in use.
+    var pages = read_file_bytes("db/facts.pages") else panic("init makes this file")
+    start = each(0..pages.size / 4096) * 4096
+    match each(Mishap.all) {
+      :flipped_bit => pages[start + 500] ^= 1
+      :zeroed => for at in start..start + 4096 { pages[at] = 0 }
+      :misplaced => for at in start..start + 4096 { pages[at] = pages[(at + 4096) % pages.size] }
+    }
+
+    write_file("db/facts.pages", pages)
+    expect run_command("db check").exit_code == 4
+    for index, lookup in lookups {
+      outcome = run_command("db {lookup}")
+      expect (outcome.exit_code, outcome.stdout) is (4, "")
+        or outcome == CommandResult { stdout: answers[index] }
+    }
+  })
+}
+
 test "check reports a file that has lost only free pages, since a change would refuse it"
     with scenarios {
   with_store(() => {
