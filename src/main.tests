@@ -240,7 +240,8 @@ const every_command: List<Text> = [
 
 test "every command reports a file that was deleted, and doesn't make a new one" with scenarios {
   with_store(() => {
-    expect run_command("db import -", input: large_survey()).exit_code == 0
+    // A few facts fit in the root, and leave the file of pages empty.
+    expect run_command("db import -", input: each("", large_survey())).exit_code == 0
     (path, problem) = each(
       ("db/facts.pages", "the file of pages is missing"),
       ("db/facts.root", "the root file is missing"),

@@ -26,6 +26,7 @@ pub type NoStore {}
 const default_page_size = 4096
 
 fn root_path(folder: Path) -> Path { "{folder}/facts.root" }
+fn draft_path(folder: Path) -> Path { "{folder}/facts.root.new" }
 fn pages_path(folder: Path) -> Path { "{folder}/facts.pages" }
 
 // Makes an empty store, unless the folder has one already.
@@ -37,8 +38,10 @@ pub fn create(folder: Path, page_size: PageSize = default_page_size) {
     return io.sync(folder)
   }
 
+  // The draft tells a store that isn't finished from a small one that has lost its root.
+  io.save(draft_path(folder), Root { page_size }.encode())
   io.open_to_write(pages_path(folder)).sync()
-  io.save(root_path(folder), Root { page_size }.encode())
+  io.rename(draft_path(folder), root_path(folder))
 }
 
 // Reads the store. Other readers may run meanwhile, and a change waits.
@@ -77,7 +80,8 @@ fn lock(folder: Path, shared: Bool) -> io.Lock {
 
 fn read_root(folder: Path) -> Root? {
   saved = io.read(root_path(folder)) catch io.Error { reason: :missing, .. } {
-    if io.stat(pages_path(folder)) is some(pages) and pages.size > 0 {
+    if io.stat(pages_path(folder)) is some(pages)
+        and (pages.size > 0 or not io.exists(draft_path(folder))) {
       fail Damage { problem: "the root file is missing" }
     }
 

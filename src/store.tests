@@ -38,6 +38,19 @@ test "changes are saved in all three orders" {
   expect saved_facts() == Set.of(survey(0, 350))
 }
 
+test "a store whose making was cut short can be made again" {
+  last_moment = 20
+  moment = each(0..=last_moment)
+  Disk.power_loss_after = moment
+  create("db") catch _ { expect moment < last_moment }  // So no moment was left out.
+  Disk.restart(each(0..4))
+
+  create("db")
+  expect apply(:add, survey(0, 1)) == 1
+  expect io.list_names("db").filter(name => name.starts_with("facts."))
+    == ["facts.pages", "facts.root"]
+}
+
 test "a change that fails saves nothing" {
   create("db")
   expect change("db", (edit store) => {
