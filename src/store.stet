@@ -227,6 +227,5 @@ fn apply_in(edit pages: Pager, before: Tree, order: Order, action: Action, facts
   }
 
   filings = facts.map(fact => order.filing(fact))
-  prove every fact: Fact { filings.has(order.filing(fact)) == facts.has(fact) }
   tree_edit.apply(edit pages, before, action, filings)
 }

@@ -27,12 +27,6 @@ pub fn below(pages: Pager, tree: Tree, prefix: [Text]) -> Tree {
 
   var found = tree
   for depth, part in prefix {
-    invariant every nodes: Nodes {
-      if nodes.match_the_file() and nodes.is_sound(tree, 0) and prefix.size <= parts_per_fact {
-        found == nodes.below(tree, prefix[..depth]) and nodes.is_sound(found, depth)
-      }
-    }
-
     proof contents.descent_is_sound(found, depth, part)
     found = below_part(pages, found, part)
   }

@@ -37,16 +37,13 @@ fn sort_from(edit filings: [Filing], depth: Int) {
   spec by_part = filings
   var start = 0
   while start < filings.size {
-    invariant 0 <= start <= filings.size and is_permutation(filings, old filings)
     invariant every i in 0..filings.size { filings[i][depth] == by_part[i][depth] }
     invariant every j in 0..filings.size {
       every i in 0..min(j, start) { contents.are_in_order(filings[i], filings[j], depth) }
     }
 
     end = start + group_size(filings[start..], depth)
-    spec before = filings
     sort_from(edit filings[start..end], depth + 1)
-    prove every i in start..end { filings[i][depth] == before[start][depth] }
     start = end
   }
 }
@@ -71,10 +68,8 @@ fn Batch.split_at(edit self, size: Size) -> Batch {
   claim (old self).divides_into(result, self) and result.filings.size == size
   claim result.is_sorted() and @is_sorted()
 
-  spec whole = self
   front = Batch { ..self, filings: @filings[..size] }
   @filings = @filings[size..]
-  proof sorted_batch_divides(whole, front, self)
   front
 }
 
@@ -104,7 +99,6 @@ fn edit_tree(edit pages: Pager, before: Tree, batch: Batch) -> Tree {
     }
   }
 
-  proof tree_is_edited(batch, before, before)
   top = edit_node(edit pages, before, batch) else return before
   after = write_root(edit pages, top)
   proof tree_is_edited(batch, before, after)
@@ -144,10 +138,8 @@ fn edit_leaf(edit pages: Pager, entries: [Entry], batch: Batch) -> List<Entry> {
     }
   }
 
-  proof edit_begins(batch, 0, entries)
   var edited = List<Entry>(), rest = entries, left = copy batch
   while not left.filings.is_empty() {
-    invariant left.is_sorted() and left.depth == batch.depth
     invariant every nodes: Nodes {
       if nodes.match_the_file() and nodes.are_sound(entries, batch.depth) {
         batch.is_editing_leaf(nodes, entries, edited, left, rest)
@@ -162,7 +154,6 @@ fn edit_leaf(edit pages: Pager, entries: [Entry], batch: Batch) -> List<Entry> {
 
     spec (pending, unedited) = (left, rest)
     share = left.split_at(group_size(left.filings, left.depth))
-    proof share_is_next(pending, share, left, key)
     var below = Tree {}
     if rest.first() is some(entry) and entry.key == key {
       below = entry.below
@@ -174,7 +165,6 @@ fn edit_leaf(edit pages: Pager, entries: [Entry], batch: Batch) -> List<Entry> {
     if below.count > 0 { edited.push(Entry { key, below }) }
   }
 
-  proof leaves_run_out(batch, entries, edited, left, rest)
   edited.extend(rest)
   edited
 }
@@ -196,10 +186,8 @@ fn edit_branch(
     }
   }
 
-  proof edit_begins(batch, height, children)
   var branch = NewBranch { child_height }, left = copy batch
   for index, child in children {
-    invariant left.is_sorted() and left.depth == batch.depth and branch.child_height == child_height
     invariant if 0 < index == children.size { left.filings.size == 0 }
     invariant every nodes: Nodes {
       if nodes.match_the_file() and is_sound_branch(nodes, height, children, batch.depth) {

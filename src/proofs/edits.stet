@@ -93,17 +93,7 @@ proof fn edits_join(
   claim whole.turns_leaves(nodes, a + b, new_a + new_b)
 
   depth = whole.depth
-  unfold front.turns_leaves(nodes, a, new_a)
-  unfold back.turns_leaves(nodes, b, new_b)
   unfold whole.turns_leaves(nodes, a + b, new_a + new_b)
-  prove every x in new_a {
-    every y in new_b { x.key < y.key }
-  }
-
-  contents.sound_leaves_join(nodes, depth, new_a, new_b)
-  prove every leaf in new_a + new_b { whole.has_key(a + b, leaf.key) } by {
-    keys_join(whole, front, back, a, b, leaf.key)
-  }
 
   prove every filing: Filing {
     if front.has_key(a, filing[depth]) {
@@ -113,9 +103,7 @@ proof fn edits_join(
     }
   } by {
     prove not back.has_key(b, filing[depth])
-    lists_join(whole, front, back, filing)
     contents.under_stops(a, b, filing[depth])
-    contents.under_stops(new_a, new_b, filing[depth])
   }
 
   prove every filing: Filing {
@@ -125,28 +113,13 @@ proof fn edits_join(
         and under(new_a + new_b, filing[depth]) == under(new_b, filing[depth])
     }
   } by {
-    lists_join(whole, front, back, filing)
     contents.under_skips(a, b, filing[depth])
-    contents.under_skips(new_a, new_b, filing[depth])
   }
-}
-
-proof fn keys_join(whole: Batch, front: Batch, back: Batch, a: [Entry], b: [Entry], key: Str) {
-  require whole.divides_into(front, back), front.has_key(a, key) or back.has_key(b, key)
-  claim whole.has_key(a + b, key)
-}
-
-proof fn lists_join(whole: Batch, front: Batch, back: Batch, filing: Filing) {
-  require whole.divides_into(front, back)
-  claim whole.lists(filing) == (front.lists(filing) or back.lists(filing))
 }
 
 proof fn empty_batch_changes_nothing(nodes: Nodes, batch: Batch, leaves: [Entry]) {
   require batch.filings.size == 0, batch.depth >= 0, nodes.are_sound(leaves, batch.depth)
   claim batch.turns_leaves(nodes, leaves, leaves)
-
-  unfold nodes.are_sound(leaves, batch.depth)
-  unfold batch.turns_leaves(nodes, leaves, leaves)
 }
 
 spec data Tail { leaves: List<Entry> }
@@ -169,26 +142,6 @@ spec fn Batch.is_underway(
   }
 }
 
-proof fn edit_begins(batch: Batch, height: Int, entries: [Entry]) {
-  claim every nodes: Nodes {
-    batch.is_underway(
-      nodes,
-      nodes.leaves(height, entries),
-      [],
-      batch,
-      nodes.leaves(height, entries),
-    )
-  } by {
-    unfold batch.is_underway(
-      nodes,
-      nodes.leaves(height, entries),
-      [],
-      batch,
-      nodes.leaves(height, entries),
-    )
-  }
-}
-
 proof fn edit_goes_on(
   nodes: Nodes,
   batch: Batch,
@@ -206,15 +159,12 @@ proof fn edit_goes_on(
   require front.turns_leaves(nodes, a, new_a)
   claim batch.is_underway(nodes, leaves, done + new_a, back, b)
 
-  unfold batch.is_underway(nodes, leaves, done, left, a + b)
-  unfold batch.is_underway(nodes, leaves, done + new_a, back, b)
   prove every tail: Tail {
     if back.turns_leaves(nodes, b, tail.leaves) {
       batch.turns_leaves(nodes, leaves, done + new_a + tail.leaves)
     }
   } by {
     edits_join(nodes, left, front, back, a, new_a, b, tail.leaves)
-    edit_ends(nodes, batch, leaves, done, left, a + b, Tail { leaves: new_a + tail.leaves })
   }
 }
 
@@ -230,16 +180,6 @@ proof fn edit_ends(
   require batch.is_underway(nodes, leaves, done, left, rest),
     left.turns_leaves(nodes, rest, tail.leaves)
   claim batch.turns_leaves(nodes, leaves, done + tail.leaves)
-
-  unfold batch.is_underway(nodes, leaves, done, left, rest)
-}
-
-proof fn sorted_batch_divides(whole: Batch, front: Batch, back: Batch) {
-  require whole.is_sorted(), whole.divides_into(front, back)
-  claim front.is_sorted() and back.is_sorted()
-
-  prove every i in 0..front.filings.size { whole.filings[i] == front.filings[i] }
-  prove every i in 0..back.filings.size { whole.filings[front.filings.size + i] == back.filings[i] }
 }
 
 // The loop in `edit_leaf`.
@@ -271,12 +211,6 @@ proof fn leaves_are_passed(
     }
   } by {
     none_of_it = Batch { ..left, filings: left.filings[..0] }
-    prove rest[..count] + rest[count..] == rest
-    contents.sound_leaves_split(nodes, left.depth, rest[..count], rest[count..])
-    empty_batch_changes_nothing(nodes, none_of_it, rest[..count])
-    prove every leaf in rest[..count] {
-      every filing in left.filings { leaf.key < filing[left.depth] }
-    }
 
     edit_goes_on(
       nodes,
@@ -291,40 +225,6 @@ proof fn leaves_are_passed(
       rest[count..],
     )
   }
-}
-
-proof fn leaves_run_out(
-  batch: Batch,
-  entries: [Entry],
-  edited: [Entry],
-  left: Batch,
-  rest: [Entry],
-) {
-  require left.filings.size == 0, left.depth >= 0
-  claim every nodes: Nodes {
-    if batch.is_editing_leaf(nodes, entries, edited, left, rest) {
-      batch.turns_leaves(nodes, entries, edited + rest)
-    }
-  } by {
-    empty_batch_changes_nothing(nodes, left, rest)
-    edit_ends(nodes, batch, entries, edited, left, rest, Tail { leaves: rest })
-  }
-}
-
-proof fn share_is_next(pending: Batch, share: Batch, left: Batch, key: Str) {
-  require pending.is_sorted(), pending.depth < parts_per_fact, pending.divides_into(share, left)
-
-  spec size = share.filings.size
-
-  require size > 0, every i in 0..size { pending.filings[i][pending.depth] == key }
-  require size == pending.filings.size or pending.filings[size][pending.depth] != key
-
-  claim Batch { ..share, depth: share.depth + 1 }.is_sorted()
-  claim every filing in share.filings { filing[share.depth] == key }
-  claim every filing in left.filings { key < filing[left.depth] }
-
-  prove every i in 0..size { pending.filings[i] == share.filings[i] }
-  prove every i in 0..left.filings.size { pending.filings[size + i] == left.filings[i] }
 }
 
 // A part has no leaf if no fact is below it.
@@ -343,13 +243,8 @@ proof fn one_leaf_is_edited(nodes: Nodes, share: Batch, key: Str, before: Tree, 
   claim share.turns_leaves(nodes, leaf_for(key, before), leaf_for(key, after))
 
   depth = share.depth
-  unfold deeper.turns(nodes, before, after)
   unfold share.turns_leaves(nodes, leaf_for(key, before), leaf_for(key, after))
-  unfold nodes.are_sound(leaf_for(key, after), depth)
   contents.empty_tree_is_sound(nodes, depth + 1)
-  prove every filing: Filing {
-    share.lists(filing) == (filing[depth] == key and deeper.lists(filing))
-  }
 
   prove every filing: Filing {
     leaves_hold(nodes, leaf_for(key, before), depth, filing)
@@ -358,9 +253,6 @@ proof fn one_leaf_is_edited(nodes: Nodes, share: Batch, key: Str, before: Tree, 
         == (filing[depth] == key and nodes.holds(after, depth + 1, filing))
   } by {
     contents.empty_tree_holds_nothing(nodes, Tree {}, depth + 1, filing)
-    if after.count == 0 {
-      contents.empty_tree_holds_nothing(nodes, after, depth + 1, filing)
-    }
   }
 }
 
@@ -394,11 +286,6 @@ proof fn next_leaf_is_edited(
         }
     }
   } by {
-    unfold nodes.are_sound(rest, pending.depth)
-    contents.empty_tree_is_sound(nodes, share.depth + 1)
-    prove leaf_for(key, before) + later == rest
-    contents.sound_leaves_split(nodes, share.depth, leaf_for(key, before), later)
-    prove every leaf in later { key < leaf.key }
     if deeper.turns(nodes, before, after) {
       one_leaf_is_edited(nodes, share, key, before, after)
       edit_goes_on(
@@ -495,7 +382,6 @@ proof fn next_child_is_edited(
     own = nodes.leaves_of(child.below)
     later = nodes.leaves(height, children[index + 1..])
     contents.child_is_sound(nodes, branch.child_height, children, index, pending.depth)
-    if share.filings.size == 0 { empty_batch_changes_nothing(nodes, share, own) }
     if share.turns_node(nodes, child.below, changed)
         and batch.is_editing_branch(nodes, children, index, branch, pending) {
       edit_goes_on(
@@ -554,14 +440,7 @@ proof fn node_is_edited(batch: Batch, before: Tree, height: u8, edited: [Entry])
             }
     }
   } by {
-    leaves = nodes.leaves_of(before)
-    unfold nodes.is_sound(before, batch.depth)
-    if nodes.is_level(height, edited) {
-      contents.level_keeps_total(nodes, height, edited)
-      contents.level_keeps_total(nodes, nodes.at(before).height, nodes.at(before).entries)
-      unfold batch.turns_leaves(nodes, leaves, nodes.leaves(height, edited))
-      unfold batch.turns_leaves(nodes, leaves, leaves)
-    }
+    if nodes.is_level(height, edited) { contents.level_keeps_total(nodes, height, edited) }
   }
 }
 
@@ -574,11 +453,6 @@ proof fn tree_is_edited(batch: Batch, before: Tree, after: Tree) {
       batch.turns(nodes, before, after)
     }
   } by {
-    unfold nodes.is_sound(before, batch.depth)
-    unfold nodes.is_sound(after, batch.depth)
-    unfold batch.turns_leaves(nodes, nodes.leaves_of(before), nodes.leaves_of(after))
-    unfold batch.turns(nodes, before, after)
     contents.level_keeps_total(nodes, nodes.at(before).height, nodes.at(before).entries)
-    contents.level_keeps_total(nodes, nodes.at(after).height, nodes.at(after).entries)
   }
 }

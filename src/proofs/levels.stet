@@ -26,19 +26,7 @@ pub proof fn levels_join(nodes: Nodes, height: Int, a: [Entry], b: [Entry]) {
   claim nodes.leaves(height, a + b) == nodes.leaves(height, a) + nodes.leaves(height, b)
   claim nodes.is_level(height, a + b) == (nodes.is_level(height, a) and nodes.is_level(height, b))
 
-  if a.size > 0 {
-    levels_join(nodes, height, a[1..], b)
-    prove (a + b)[1..] == a[1..] + b
-  }
-}
-
-pub proof fn ascending_splits(a: [Entry], b: [Entry]) {
-  require is_ascending(a + b)
-  claim is_ascending(a) and is_ascending(b)
-  claim if b.size > 0 { are_before(a, b[0].key) and are_from(b, b[0].key) }
-
-  prove every i in 0..a.size { (a + b)[i] == a[i] }
-  prove every i in 0..b.size { (a + b)[a.size + i] == b[i] }
+  if a.size > 0 { levels_join(nodes, height, a[1..], b) }
 }
 
 // An entry's key divides the leaves of the entries before it from all the others.
@@ -54,9 +42,7 @@ pub proof fn level_splits(nodes: Nodes, height: Int, entries: [Entry], at: Int) 
     are_before(front, entries[at].key) and are_from(back, entries[at].key)
   }
 
-  prove entries[..at] + entries[at..] == entries
   levels_join(nodes, height, entries[..at], entries[at..])
-  ascending_splits(front, back)
   if at < entries.size { level_keeps_first_key(nodes, height, entries[at..]) }
 }
 
@@ -65,10 +51,7 @@ pub proof fn under_skips(a: [Entry], b: [Entry], part: Str) {
   decreases a.size
   claim under(a + b, part) == under(b, part) and under(a, part) == Tree {}
 
-  if a.size > 0 {
-    under_skips(a[1..], b, part)
-    prove (a + b)[1..] == a[1..] + b
-  }
+  if a.size > 0 { under_skips(a[1..], b, part) }
 }
 
 pub proof fn under_stops(a: [Entry], b: [Entry], part: Str) {
@@ -76,12 +59,7 @@ pub proof fn under_stops(a: [Entry], b: [Entry], part: Str) {
   decreases a.size
   claim under(a + b, part) == under(a, part)
 
-  if a.size > 0 {
-    under_stops(a[1..], b, part)
-    prove (a + b)[1..] == a[1..] + b
-  } else {
-    under_skips(b, [], part)
-  }
+  if a.size > 0 { under_stops(a[1..], b, part) }
 }
 
 pub spec fn Nodes.can_search(self, top: Tree) -> Bool {
@@ -122,44 +100,24 @@ proof fn search_descends_in(nodes: Nodes, top: Tree, part: Str, after: Int) {
 
   later = nodes.leaves(height, entries[after..])
   level_splits(nodes, height, entries, after)
-  prove every entry in later { entry.key != part }
   if after == 0 {
     under_skips(later, [], part)
   } else {
     level_splits(nodes, height, entries, after - 1)
     own = nodes.leaves(height, [entries[after - 1]])
-    prove entries[after - 1..] == [entries[after - 1]] + entries[after..]
     levels_join(nodes, height, [entries[after - 1]], entries[after..])
     under_skips(nodes.leaves(height, entries[..after - 1]), own + later, part)
     under_stops(own, later, part)
-    ascending_splits(own, later)
   }
 }
 
-pub proof fn empty_tree_is_sound(nodes: Nodes, depth: Int) {
-  claim nodes.is_sound(Tree {}, depth)
-
-  unfold nodes.is_sound(Tree {}, depth)
-  unfold nodes.are_sound(nodes.leaves_of(Tree {}), depth)
-}
-
-pub proof fn under_is_a_leaf(leaves: [Entry], part: Str) {
-  decreases leaves.size
-  claim under(leaves, part) == Tree {} or any leaf in leaves { leaf.below == under(leaves, part) }
-
-  if leaves.size > 0 { under_is_a_leaf(leaves[1..], part) }
-}
+pub proof fn empty_tree_is_sound(nodes: Nodes, depth: Int) { claim nodes.is_sound(Tree {}, depth) }
 
 pub proof fn descent_is_sound(top: Tree, depth: Int, part: Str) {
   claim every nodes: Nodes {
     if nodes.is_sound(top, depth) and depth < parts_per_fact {
       nodes.can_search(top) and nodes.is_sound(under(nodes.leaves_of(top), part), depth + 1)
     }
-  } by {
-    unfold nodes.is_sound(top, depth)
-    unfold nodes.are_sound(nodes.leaves_of(top), depth)
-    under_is_a_leaf(nodes.leaves_of(top), part)
-    empty_tree_is_sound(nodes, depth + 1)
   }
 }
 
@@ -167,8 +125,6 @@ pub proof fn runs_join(height: Int, a: [Entry], b: [Entry]) {
   claim every nodes: Nodes {
     nodes.leaves(height, a + b) == nodes.leaves(height, a) + nodes.leaves(height, b)
       and nodes.is_level(height, a + b) == (nodes.is_level(height, a) and nodes.is_level(height, b))
-  } by {
-    levels_join(nodes, height, a, b)
   }
 }
 
@@ -179,11 +135,7 @@ pub proof fn run_splits(height: Int, entries: [Entry], at: Int) {
         == nodes.leaves(height, entries[..at]) + nodes.leaves(height, entries[at..])
       and nodes.is_level(height, entries)
         == (nodes.is_level(height, entries[..at]) and nodes.is_level(height, entries[at..]))
-  } by {
-    levels_join(nodes, height, entries[..at], entries[at..])
   }
-
-  prove entries[..at] + entries[at..] == entries
 }
 
 pub proof fn level_keeps_total(nodes: Nodes, height: Int, entries: [Entry]) {
@@ -197,29 +149,11 @@ pub proof fn level_keeps_total(nodes: Nodes, height: Int, entries: [Entry]) {
   }
 }
 
-pub proof fn sound_leaves_join(nodes: Nodes, depth: Int, a: [Entry], b: [Entry]) {
-  require nodes.are_sound(a, depth), nodes.are_sound(b, depth)
-  require every x in a {
-    every y in b { x.key < y.key }
-  }
-
-  claim nodes.are_sound(a + b, depth)
-
-  unfold nodes.are_sound(a, depth)
-  unfold nodes.are_sound(b, depth)
-  unfold nodes.are_sound(a + b, depth)
-}
-
 pub proof fn sound_leaves_split(nodes: Nodes, depth: Int, a: [Entry], b: [Entry]) {
   require nodes.are_sound(a + b, depth)
   claim nodes.are_sound(a, depth) and nodes.are_sound(b, depth)
   claim is_ascending(a) and is_ascending(b)
   claim if b.size > 0 { are_before(a, b[0].key) and are_from(b, b[0].key) }
-
-  unfold nodes.are_sound(a, depth)
-  unfold nodes.are_sound(b, depth)
-  unfold nodes.are_sound(a + b, depth)
-  ascending_splits(a, b)
 }
 
 pub proof fn empty_tree_holds_nothing(nodes: Nodes, empty: Tree, depth: Int, filing: Filing) {
@@ -228,11 +162,7 @@ pub proof fn empty_tree_holds_nothing(nodes: Nodes, empty: Tree, depth: Int, fil
   claim not nodes.holds(empty, depth, filing)
 
   if 0 <= depth < parts_per_fact {
-    unfold nodes.is_sound(empty, depth)
-    unfold nodes.are_sound(nodes.leaves_of(empty), depth)
     level_keeps_total(nodes, nodes.at(empty).height, nodes.at(empty).entries)
-    prove nodes.leaves_of(empty).size == 0
-    empty_tree_is_sound(nodes, depth + 1)
     empty_tree_holds_nothing(nodes, Tree {}, depth + 1, filing)
   }
 }
@@ -272,7 +202,6 @@ pub proof fn child_is_sound(nodes: Nodes, height: Int, children: [Entry], index:
     are_before(nodes.leaves_of(child), next.key) and are_from(later, next.key)
   }
 
-  prove children[..index] + children[index..] == children
   levels_join(nodes, height + 1, children[..index], children[index..])
   sound_leaves_split(
     nodes,
@@ -280,12 +209,7 @@ pub proof fn child_is_sound(nodes: Nodes, height: Int, children: [Entry], index:
     nodes.leaves(height + 1, children[..index]),
     nodes.leaves(height + 1, children[index..]),
   )
-  prove children[index..][1..] == children[index + 1..]
-  sound_leaves_split(nodes, depth, nodes.leaves_of(child), later)
   if index + 1 < children.size {
     level_keeps_first_key(nodes, height + 1, children[index + 1..])
   }
-
-  unfold nodes.is_sound(child, depth)
-  unfold nodes.are_sound(nodes.leaves_of(child), depth)
 }

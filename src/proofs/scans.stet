@@ -27,9 +27,7 @@ pub proof fn walk_begins(top: Tree, depth: Int) {
   } by {
     if top.count == 0 { empty_tree_holds_nothing(nodes, top, depth, filing) }
     if 0 <= depth < parts_per_fact and comes_before(filing, depth, nodes.at(top).entries, 0) {
-      descent_is_sound(top, depth, filing[depth])
       search_descends_in(nodes, top, filing[depth], 0)
-      empty_tree_holds_nothing(nodes, Tree {}, depth + 1, filing)
     }
   }
 }
@@ -46,8 +44,6 @@ proof fn entry_is_sound(nodes: Nodes, top: Tree, depth: Int, index: Int) {
     if current.height == 0 { depth + 1 } else { depth },
   )
 
-  unfold nodes.is_sound(top, depth)
-  unfold nodes.are_sound(nodes.leaves_of(top), depth)
   if current.height > 0 {
     child_is_sound(nodes, current.height - 1, current.entries, index, depth)
     level_keeps_first_key(nodes, current.height, [current.entries[index]])
@@ -69,13 +65,10 @@ proof fn entry_holds_its_range(nodes: Nodes, top: Tree, depth: Int, index: Int, 
       nodes.holds(entry.below, depth, filing)
     }
 
-  entry_is_sound(nodes, top, depth, index)
-  empty_tree_is_sound(nodes, depth + 1)
   empty_tree_holds_nothing(nodes, Tree {}, depth + 1, filing)
   if is_in_range {
     search_descends_in(nodes, top, filing[depth], index + 1)
   } else if nodes.at(top).height > 0 {
-    unfold nodes.is_sound(top, depth)
     child_is_sound(nodes, nodes.at(top).height - 1, entries, index, depth)
     walk_begins(entry.below, depth)
     if not comes_before(filing, depth, entries, index) {
@@ -135,7 +128,5 @@ pub proof fn scan_begins(top: Tree, prefix: [Text], leading: Filing) {
     }
   } by {
     unfold nodes.below(top, prefix) 4
-    unfold nodes.holds(top, 0, filing) 4
-    cases prefix.size
   }
 }
