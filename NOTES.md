@@ -7,6 +7,9 @@
   whole subject, property or value. It leaves alone a longer name that only contains it.
 - **What becomes of a merged name?** It stays as an alias of the name that was kept, so that an old
   survey can't bring the duplicate back.
+- **Should invisible characters count in a name?** They do, unless they're spaces at its ends or are
+  refused below. So a byte-order mark in the middle of an import, as from joining two files, makes a
+  second name that looks like the first. Dropping them now would hide any facts that already have one.
 
 ## Rules that must always hold
 1. All three orders show exactly the same facts, after any kill or power cut.
@@ -27,6 +30,8 @@
 - Only `init` makes a store, so a mistyped folder doesn't start a second one. It leaves an existing
   store as it is, and reports it as damaged if its root is bad, or its file of pages is missing or
   cut short. Only `check` reads every page.
+- A folder with only one of facts.root and facts.pages is a damaged store, to every command. An `init`
+  that was cut short leaves facts.root.new as well, and can be run again.
 - Adding a fact that's there, or removing one that isn't, succeeds and says so.
 - An import skips blank lines. If any other line is bad, it adds nothing.
 - Facts are listed in the order that the lookup reads, sorted by their bytes.

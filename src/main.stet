@@ -39,6 +39,7 @@ claim before root.Root.encode(saving) inside store.create, store.change {
   }
 }
 
+// What reaches the file is the root that those claims are about.
 claim before io.save(_, bytes, _) inside store.create, store.change {
   last root.Root.encode returned encoded and bytes == encoded
 }
