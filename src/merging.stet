@@ -28,9 +28,14 @@ pub fn begin(edit store: Store, duplicate: Str, target: Str) -> Stage {
     identical(store.aliases, old store.aliases) and store.unfinished == old store.unfinished
   }
 
-  // After a merge is accepted, the duplicate stands for what the target stood for.
+  // After a merge is accepted, the duplicate stands for what the target stood for. So do its own
+  // aliases, and no other name changes its meaning.
   claim if succeeds {
-    store.aliases.leads(duplicate, (old store.aliases).resolve(target))
+    spec kept = (old store.aliases).resolve(target)
+    store.aliases.leads(duplicate, kept) and every name: Text {
+      spec before = (old store.aliases).resolve(name)
+      store.aliases.leads(name, if before == duplicate { kept } else { before })
+    }
   }
 
   if duplicate == target { fail Refusal.same_name }

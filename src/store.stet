@@ -129,6 +129,14 @@ fn Store.commit(self, folder: Path) {
   claim before io.save(_, _, _) { io.File.sync returned _ }
   claim if succeeds { io.save returned _ }
 
+  // It's the state that the change left, and not some other one whose orders agree.
+  claim before Root.encode(saving) {
+    saving.trees == @trees
+      and saving.space == @pages.space()
+      and saving.aliases == @aliases
+      and saving.unfinished == @unfinished
+  }
+
   changed = Root {
     page_size: @pages.page_size,
     space: @pages.space(),
