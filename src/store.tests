@@ -135,3 +135,13 @@ test "nothing is added to a file of pages that was cut short" {
   io.open_to_write("db/facts.pages").resize(4096)
   expect apply(:add, survey(300, 1)) fails Damage { problem: "the file of pages is cut short" }
 }
+
+test "one long note doesn't stop the short values after it from being added" {
+  create("db", page_size: 64)
+  _ = apply(:add, [Fact("library", "door", "(see note) {"x".repeat(64)}")])
+  for width in reverse 700..1000 {
+    expect apply(:add, [Fact("library", "door", "{width} mm")]) == 1
+  }
+
+  expect saved_facts().size == 301
+}
