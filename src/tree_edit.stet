@@ -357,6 +357,7 @@ fn write_level(edit pages: Pager, height: u8, entries: [Entry]) -> List<Entry> {
 // keys.
 fn run_lengths(sizes: [Size], capacity: Int) -> List<Int> {
   claim result.sum() == sizes.size and every length in result { length > 0 }
+  claim sizes.size == 1 or every length in result { length >= 2 }
 
   var lengths = List<Int>(), start = 0, bytes_left: Int = sizes.sum()
   while start < sizes.size {

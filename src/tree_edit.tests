@@ -105,3 +105,38 @@ test "a batch that changes nothing writes nothing" {
   sample.apply(:remove, [["7", "p", "other"]])
   expect io.read("pages") == before
 }
+
+// The numbers below `count`: rising, falling or shuffled.
+fn in_some_order(edit rng: random.Rng, count: Size) -> List<Int> {
+  var numbers = List.filled_by(count, number => number)
+  match rng.below(3) {
+    0 => {}
+    1 => numbers.reverse()
+    else => rng.shuffle(edit numbers)
+  }
+
+  numbers
+}
+
+test "however long its parts, a tree needs twice as many for each level" (seed: u64) {
+  var rng = random.new(seed), sample = Sample(64 + rng.below(100))
+  depth = rng.below(parts_per_fact)
+  prefix: List<Text> = List.filled(depth, "shared")
+  long_one_in = [1, 3, 20][rng.below(3)]
+  parts = List.filled_by(40, number => {
+    padding = if rng.below(long_one_in) == 0 { rng.below(200) } else { 0 }
+    number.zero_pad(2) + "x".repeat(padding)
+  })
+
+  for action in Action.all {
+    for number in in_some_order(edit rng, parts.size) {
+      var row: Row = ["shared", "shared", "shared"]
+      row[depth] = parts[number]
+      sample.apply(action, [row])
+      top = tree.below(sample.pages, sample.root, prefix)
+      expect 2.pow(load(sample.pages, top).height + 1) <= max(top.count, 2)
+    }
+  }
+
+  expect sample.pages_in_use() == 0
+}
