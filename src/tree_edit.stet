@@ -215,7 +215,7 @@ fn edit_branch(
 }
 
 // The contents of neighboring children that change are pooled, and then divided into new nodes. A
-// pool that's too small for a page takes in the next child, or at the end the one before it.
+// pool that's too small for a node takes in the next child, or at the end the one before it.
 data NewBranch { child_height: u8, children: List<Entry> = [], pool: List<Entry> = [] }
 
 fn NewBranch.add_changed(edit self, take entries: List<Entry>) {
@@ -352,9 +352,8 @@ fn write_level(edit pages: Pager, height: u8, entries: [Entry]) -> List<Entry> {
   level
 }
 
-// How many entries go in each node. Every node but the last gets at least two, even if it then
-// spans several pages, so that each level of a tree is smaller than the one below, however long its
-// keys.
+// How many entries go in each node. Each gets at least two, even if it then spans several pages, so
+// that a level of a tree is at most half the size of the one below, however long its keys.
 fn run_lengths(sizes: [Size], capacity: Int) -> List<Int> {
   claim result.sum() == sizes.size and every length in result { length > 0 }
   claim sizes.size == 1 or every length in result { length >= 2 }
@@ -363,8 +362,10 @@ fn run_lengths(sizes: [Size], capacity: Int) -> List<Int> {
   while start < sizes.size {
     even_share = bytes_left.ceil_div(bytes_left.ceil_div(capacity))
     var end = start, filled = 0
-    while end < sizes.size
-        and (end - start < 2 or (filled < even_share and filled + sizes[end] <= capacity)) {
+    while end < sizes.size {
+      has_room = filled < even_share and filled + sizes[end] <= capacity
+      can_split_here = end - start >= 2 and sizes.size - end >= 2
+      if can_split_here and not has_room { break }
       filled += sizes[end]
       end += 1
     }
@@ -392,7 +393,8 @@ fn write_node(edit pages: Pager, height: u8, entries: [Entry]) -> Tree {
 fn is_worth_a_page(pages: Pager, size: Int) -> Bool { size > pages.page_size / 4 }
 
 fn needs_neighbor(pages: Pager, pool: [Entry]) -> Bool {
-  not pool.is_empty() and not is_worth_a_page(pages, node.entry_sizes(pool).sum())
+  if pool.is_empty() { return false }
+  pool.size == 1 or not is_worth_a_page(pages, node.entry_sizes(pool).sum())
 }
 
 fn fact_count(entries: [Entry]) -> Size { entries.sum(entry => entry.below.count) }
