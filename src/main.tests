@@ -174,6 +174,32 @@ test "a lookup doesn't wait for another" with scenarios {
   })
 }
 
+// Moves the store aside, and puts the one in the folder backup in its place.
+fn restore_backup() {
+  main_host().edit_disk(disk => {
+    with Fs = edit disk {
+      expect Fs.rename(:path("db"), :path("aside")) is :done
+      expect Fs.rename(:path("backup"), :path("db")) is :done
+    }
+  })
+}
+
+// Restores the backup at each moment of a command, or just after it.
+fn restored_during(arguments: Str) -> Text {
+  output = paused_at_each_operation(arguments, restore_backup)
+  if read_file_bytes("aside/facts.root") is none { restore_backup() }
+  output
+}
+
+test "a backup that's restored during an import stays whole" with scenarios {
+  with_store(() => {
+    for command in ["init", "add museum lift yes"] { _ = run_command("backup {command}") }
+    write_file("survey", large_survey())
+    _ = restored_during("import survey")
+    expect facts("find -s museum") == "museum\tlift\tyes\n"
+  })
+}
+
 test "a damaged page gives no answer" with scenarios {
   with_store(() => {
     expect run_command("db import -", input: large_survey()).exit_code == 0
