@@ -200,6 +200,28 @@ test "a backup that's restored during an import stays whole" with scenarios {
   })
 }
 
+fn state_of(folder: Str) -> List<CommandResult> {
+  ["find", "merges", "check"].map(lookup => run_command("{folder} {lookup}"))
+}
+
+test "a command whose folder is replaced acts on the old store or the new one, never both"
+    with scenarios {
+  scenarios.run(main, autostart: false, () => {
+    for folder in ["db", "db_twin", "backup", "backup_twin"] {
+      survey = large_survey().replace("primary", folder.trim_suffix("_twin"))
+      for command in ["init", "import -"] {
+        expect run_command("{folder} {command}", input: survey).exit_code == 0
+      }
+    }
+
+    command = each("init", "add a ramp yes", "merge ramp yes --steps 0", "find", "check")
+    on_old = (run_command("db_twin {command}").stdout, state_of("db_twin"), state_of("backup"))
+    on_new = (run_command("backup_twin {command}").stdout, state_of("db"), state_of("backup_twin"))
+    outcome = (restored_during(command), state_of("aside"), state_of("db"))
+    expect outcome == on_old or outcome == on_new
+  })
+}
+
 test "a damaged page gives no answer" with scenarios {
   with_store(() => {
     expect run_command("db import -", input: large_survey()).exit_code == 0
