@@ -14,7 +14,8 @@ import ./store
 // No command has a way to write that gets around the claims on `write_page` and `commit`.
 claim never uses files except [
   files.read,
-  io.lock,
+  io.Folder.open_to_edit,
+  io.Folder.lock,
   store.create,
   store.begin_change,
   store.Store.commit,
@@ -40,7 +41,7 @@ claim before root.Root.encode(saving) inside store.create, store.change {
 }
 
 // What reaches the file is the root that those claims are about.
-claim before io.save(_, bytes, _) inside store.create, store.change {
+claim before io.Folder.save(_, _, bytes, _, _) inside store.create, store.change {
   last root.Root.encode returned encoded and bytes == encoded
 }
 

@@ -1,6 +1,9 @@
 // A store is a folder with a file of pages and a root file. A change writes pages that aren't in
 // use, syncs them, and then replaces the root file. So there's nothing to repair after a kill.
-import io
+//
+// Files are reached through the open folder that was locked, and never by a path, which may lead to
+// another store by then.
+import io { Folder }
 import ./contents { Nodes }
 import ./fact { Fact }
 import ./names { Aliases, Progress, mentions }
@@ -25,40 +28,42 @@ pub type NoStore {}
 // A whole disk block, so that a torn write can't reach the page beside it.
 const default_page_size = 4096
 
-fn root_path(folder: Path) -> Path { "{folder}/facts.root" }
-fn draft_path(folder: Path) -> Path { "{folder}/facts.root.new" }
-fn pages_path(folder: Path) -> Path { "{folder}/facts.pages" }
+const root_name = "facts.root"
+const draft_name = "facts.root.new"
+const pages_name = "facts.pages"
 
 // Makes an empty store, unless the folder has one already.
-pub fn create(folder: Path, page_size: PageSize = default_page_size) {
-  io.make_folders(folder)
-  _lock = lock(folder, shared: false)
+pub fn create(path: Path, page_size: PageSize = default_page_size) {
+  folder = Folder.open_or_create(path)
+  _lock = folder.lock()
   if read_root(folder) is some(saved) {
     Store(open_pages(folder), saved).pages.check_size()
-    return io.sync(folder)
+    return folder.sync()
   }
 
   // The draft tells a store that isn't finished from a small one that has lost its root.
-  io.save(draft_path(folder), Root { page_size }.encode())
-  io.open_to_write(pages_path(folder)).sync()
-  io.rename(draft_path(folder), root_path(folder))
+  folder.save(draft_name, Root { page_size }.encode())
+  folder.open_to_write(pages_name).sync()
+  folder.rename(draft_name, root_name)
 }
 
 // Reads the store. Other readers may run meanwhile, and a change waits.
-pub fn view<T: Owned, E>(folder: Path, look: fn(Store) -> T fails E) -> T {
-  claim before read_root(_) { lock(folder, true) returned _ } except [look]
+pub fn view<T: Owned, E>(path: Path, look: fn(Store) -> T fails E) -> T {
+  claim before read_root(opened) { Folder.lock(opened, _, true) returned _ } except [look]
 
-  _lock = lock(folder, shared: true)
+  folder = Folder.open_to_read(path) catch io.Error { reason: :missing, .. } { fail NoStore {} }
+  _lock = folder.lock(shared: true)
   saved = read_root(folder) else fail NoStore {}
   look(Store(open_pages(folder), saved))
 }
 
 // Saves all that `work` does, or nothing if it fails. So `work` must pass on any failure of the
 // store's methods, which may have released pages that the orders still use.
-pub fn change<T: Owned, E>(folder: Path, work: fn(edit Store) -> T fails E) -> T {
-  claim before read_root(_) { lock(folder, false) returned _ } except [work]
+pub fn change<T: Owned, E>(path: Path, work: fn(edit Store) -> T fails E) -> T {
+  claim before read_root(opened) { Folder.lock(opened, _, false) returned _ } except [work]
 
-  _lock = lock(folder, shared: false)
+  folder = Folder.open_to_edit(path) catch io.Error { reason: :missing, .. } { fail NoStore {} }
+  _lock = folder.lock()
   var store = begin_change(folder)
   outcome = work(edit store)
   store.commit(folder)
@@ -74,14 +79,10 @@ fn Store.new(take file: io.File, take saved: Root) -> Store {
   }
 }
 
-fn lock(folder: Path, shared: Bool) -> io.Lock {
-  io.lock("{folder}/", shared: shared) catch io.Error { reason: :missing, .. } { fail NoStore {} }
-}
-
-fn read_root(folder: Path) -> Root? {
-  saved = io.read(root_path(folder)) catch io.Error { reason: :missing, .. } {
-    if io.stat(pages_path(folder)) is some(pages)
-        and (pages.size > 0 or not io.exists(draft_path(folder))) {
+fn read_root(folder: Folder) -> Root? {
+  saved = folder.read(root_name) catch io.Error { reason: :missing, .. } {
+    if folder.stat(pages_name) is some(pages)
+        and (pages.size > 0 or not folder.exists(draft_name)) {
       fail Damage { problem: "the root file is missing" }
     }
 
@@ -94,21 +95,18 @@ fn read_root(folder: Path) -> Root? {
 // `create` makes this file durable before there's a root, so no kill can leave a root without it.
 const pages_are_missing = Damage { problem: "the file of pages is missing" }
 
-fn open_pages(folder: Path) -> io.File {
-  io.open(pages_path(folder)) catch io.Error { reason: :missing, .. } { fail pages_are_missing }
+fn open_pages(folder: Folder) -> io.File {
+  folder.open(pages_name) catch io.Error { reason: :missing, .. } { fail pages_are_missing }
 }
 
-fn begin_change(folder: Path) -> Store {
+fn begin_change(folder: Folder) -> Store {
   saved = read_root(folder) else fail NoStore {}
 
   // The last change may have been killed before its root was durable. A power cut would then bring
   // back the root before it, whose pages this change is about to reuse.
-  io.sync(folder)
+  folder.sync()
 
-  file = io.open_to_write(
-    pages_path(folder),
-    create: false,
-  ) catch io.Error { reason: :missing, .. } {
+  file = folder.open_to_write(pages_name, create: false) catch io.Error { reason: :missing, .. } {
     fail pages_are_missing
   }
 
@@ -122,12 +120,12 @@ fn begin_change(folder: Path) -> Store {
   store
 }
 
-fn Store.commit(self, folder: Path) {
+fn Store.commit(self, folder: Folder) {
   require @trees.all(filed => filed.count == @trees[0].count)
 
   // The root is saved only once the pages are durable, and success means that it was saved.
-  claim before io.save(_, _, _) { io.File.sync returned _ }
-  claim if succeeds { io.save returned _ }
+  claim before Folder.save(_, _, _, _, _) { io.File.sync returned _ }
+  claim if succeeds { Folder.save returned _ }
 
   // It's the state that the change left, and not some other one whose orders agree.
   claim before Root.encode(saving) {
@@ -146,7 +144,7 @@ fn Store.commit(self, folder: Path) {
   }
 
   @pages.sync()
-  io.save(root_path(folder), changed.encode())
+  folder.save(root_name, changed.encode())
 }
 
 pub fn Store.tree(self, order: Order) -> read Tree { @trees[Int(order)] }
