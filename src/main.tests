@@ -78,6 +78,14 @@ test "an import reads what find prints, and what a spreadsheet saves" with scena
   })
 }
 
+test "two surveys that were joined into one file name the same place" with scenarios {
+  with_store(() => {
+    write_file("survey", "\u{feff}school\tramp\tyes\r\n\u{feff}school\tramp\tno\r\n")
+    _ = facts("import survey")
+    expect facts("conflicts school") == "school\tramp\tno\nschool\tramp\tyes\n"
+  })
+}
+
 test "an import with a bad line adds nothing" with scenarios {
   with_store(() => {
     expect run_command("db import -", input: "a\tb\tc\n\na\t\tc\n")
