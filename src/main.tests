@@ -86,6 +86,25 @@ test "two surveys that were joined into one file name the same place" with scena
   })
 }
 
+fn each_saved_survey(place: Str) -> Text {
+  mark = each("", "\u{feff}")
+  mark + each("", "\t\t\r\n", "PLACE\tramp\tyes\n", " PLACE\tlift\tno\r\n").replace("PLACE", place)
+}
+
+test "importing files that were joined is the same as importing each" with scenarios {
+  scenarios.run(main, autostart: false, () => {
+    surveys = [each_saved_survey("school"), each_saved_survey("clinic")]
+    for folder in ["db", "twin"] { _ = run_command("{folder} init") }
+    for survey in surveys {
+      expect run_command("twin import -", input: survey).exit_code == 0
+    }
+
+    write_file("joined", surveys.join("").repeat(2))
+    _ = facts("import joined")
+    expect state_of("db") == state_of("twin")
+  })
+}
+
 test "an import with a bad line adds nothing" with scenarios {
   with_store(() => {
     expect run_command("db import -", input: "a\tb\tc\n\na\t\tc\n")
