@@ -8,8 +8,8 @@
 - **What becomes of a merged name?** It stays as an alias of the name that was kept, so that an old
   survey can't bring the duplicate back.
 - **Should invisible characters count in a name?** They do, unless they're spaces at its ends or are
-  refused below. So a byte-order mark in the middle of an import, as from joining two files, makes a
-  second name that looks like the first. Dropping them now would hide any facts that already have one.
+  refused below. So a pasted zero-width space, or a no-break space between words, makes a second name
+  that looks like the first. Dropping them now would hide any facts that already have one.
 
 ## Rules that must always hold
 1. All three orders show exactly the same facts, after any kill or power cut.
@@ -33,7 +33,8 @@
 - A folder with only one of facts.root and facts.pages is a damaged store, to every command. An `init`
   that was cut short leaves facts.root.new as well, and can be run again.
 - Adding a fact that's there, or removing one that isn't, succeeds and says so.
-- An import skips blank lines. If any other line is bad, it adds nothing.
+- An import skips blank lines. If any other line is bad, it adds nothing. It drops byte-order marks at
+  the start of any line, so files can be joined.
 - Facts are listed in the order that the lookup reads, sorted by their bytes.
 - A merge is refused if either name is in no fact, if the duplicate was already merged into something
   else, or if another merge is unfinished. Asking for the same merge again resumes it.

@@ -36,13 +36,21 @@ pub fn known_name(typed: Text?) -> Text? { name(try typed) }
 // Reads a fact from each line that isn't blank.
 pub fn read_facts(take reader: io.Reader) -> List<Fact> {
   var facts = List<Fact>(), number = 0
-  reader.each_line(line => {
+  reader.each_line(marked => {
     number += 1
+    line = without_marks(marked)
     if line.trim().is_empty() { return }
     facts.push(parse_line(line) catch problem { fail BadLine { number, problem } })
   })
 
   facts
+}
+
+// A spreadsheet begins a file with a byte-order mark, so files that were joined have several.
+fn without_marks(line: [u8]) -> [u8] {
+  var rest = line
+  while rest.strip_prefix("\u{feff}") is some(after) { rest = after }
+  rest
 }
 
 fn parse_line(line: [u8]) -> Fact {
