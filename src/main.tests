@@ -105,6 +105,13 @@ test "importing files that were joined is the same as importing each" with scena
   })
 }
 
+test "an import skips a row that has only a no-break space" with scenarios {
+  with_store(() => {
+    write_file("survey", "school\tramp\tyes\n\u{a0}\t\t\n")
+    expect facts("import survey") == "1 added, 0 already known\n"
+  })
+}
+
 test "an import with a bad line adds nothing" with scenarios {
   with_store(() => {
     expect run_command("db import -", input: "a\tb\tc\n\na\t\tc\n")
