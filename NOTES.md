@@ -7,7 +7,7 @@
   whole subject, property or value. It leaves alone a longer name that only contains it.
 - **What becomes of a merged name?** It stays as an alias of the name that was kept, so that an old
   survey can't bring the duplicate back.
-- **Should invisible characters count in a name?** They do, unless they're spaces at its ends or are
+- **Should invisible characters count in a name?** They do, unless they're trimmed from its ends or
   refused below. So a pasted zero-width space, or a no-break space between words, makes a second name
   that looks like the first. Dropping them now would hide any facts that already have one.
 
@@ -23,8 +23,8 @@
 6. A damaged file is reported, and never read as if it held other facts.
 
 ## Other rules
-- Parts are trimmed and put in Unicode's form NFC. Case counts, so "Ramp" and "ramp" are two names
-  until they're merged.
+- Parts are trimmed of spaces and byte-order marks, and put in Unicode's form NFC. Case counts, so
+  "Ramp" and "ramp" are two names until they're merged.
 - A part can be any length. It can't be blank, or have a tab, a line break, another control character
   or a mark that changes the direction of text.
 - Only `init` makes a store, so a mistyped folder doesn't start a second one. It leaves an existing
@@ -33,8 +33,7 @@
 - A folder with only one of facts.root and facts.pages is a damaged store, to every command. An `init`
   that was cut short leaves facts.root.new as well, and can be run again.
 - Adding a fact that's there, or removing one that isn't, succeeds and says so.
-- An import skips blank lines. If any other line is bad, it adds nothing. It drops byte-order marks at
-  the start of any line, so files can be joined.
+- An import skips blank lines. If any other line is bad, it adds nothing.
 - Facts are listed in the order that the lookup reads, sorted by their bytes.
 - A merge is refused if either name is in no fact, if the duplicate was already merged into something
   else, or if another merge is unfinished. Asking for the same merge again resumes it.

@@ -14,13 +14,20 @@ pub data BadLine { number: Int, problem: Problem }
 
 // Spellings that look the same are made the same. Case still counts.
 pub fn name(typed: Str) -> Text {
-  trimmed = unicode.trim(typed)
+  trimmed = trim(typed)
   if trimmed.is_empty() { fail Problem.blank }
   for character in trimmed.chars {
     if character.is_unsafe_to_print() { fail Problem.control_character }
   }
 
   unicode.nfc(trimmed)
+}
+
+// A spreadsheet begins a file with a byte-order mark, so files that were joined have several.
+const byte_order_mark: Char = '\u{feff}'
+
+fn trim(text: Str) -> Str {
+  unicode.trim_where(text, character => character.is_space() or character == byte_order_mark)
 }
 
 pub fn whole_fact(subject: Str, property: Str, value: Str) -> Fact {
@@ -36,35 +43,31 @@ pub fn known_name(typed: Text?) -> Text? { name(try typed) }
 // Reads a fact from each line that isn't blank.
 pub fn read_facts(take reader: io.Reader) -> List<Fact> {
   var facts = List<Fact>(), number = 0
-  reader.each_line(marked => {
+  reader.each_line(line => {
     number += 1
-    line = without_marks(marked)
-    if line.trim().is_empty() { return }
-    facts.push(parse_line(line) catch problem { fail BadLine { number, problem } })
+    parsed = parse_line(line) catch problem { fail BadLine { number, problem } }
+    if parsed is some(fact) { facts.push(fact) }
   })
 
   facts
 }
 
-// A spreadsheet begins a file with a byte-order mark, so files that were joined have several.
-fn without_marks(line: [u8]) -> [u8] {
-  var rest = line
-  while rest.strip_prefix("\u{feff}") is some(after) { rest = after }
-  rest
-}
-
-fn parse_line(line: [u8]) -> Fact {
+// Returns none for a blank line.
+fn parse_line(line: [u8]) -> Fact? {
   text = line.utf8() else fail Problem.not_utf8
+  if trim(text).is_empty() { return none }
   [subject, property, value] = text.split('\t').list() else fail Problem.not_three_parts
   whole_fact(subject, property, value)
 }
 
 test name {
   " Side entrance\u{a0}" => "Side entrance"
+  "\u{feff} Library"     => "Library"
   "Mu\u{303}rang'a"      => "Mũrang'a"
 }
 
 expect name(" ") fails :blank
+expect name("\u{feff}") fails :blank
 expect name("a\tb") fails :control_character
 expect name("\u{1b}[2J") fails :control_character
 expect parse_line("a\tb\tc\td") fails :not_three_parts
