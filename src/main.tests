@@ -387,6 +387,16 @@ test "a merged name stands for the kept one until it's freed" with scenarios {
   })
 }
 
+test "a repeated merge speaks only of itself, and lists its conflicts" with scenarios {
+  with_duplicate(() => {
+    _ = facts("merge libary library")
+    _ = facts("merge clinic market --steps 0")
+    expect facts("merge libary library")
+      == "nothing is left to merge from \"libary\" into \"library\"\n"
+        + "these facts conflict:\nlibrary\tlift\tno\nlibrary\tlift\tyes\n"
+  })
+}
+
 test "a merge says why it's refused" with scenarios {
   with_store(() => {
     expect run_command("db merge clinic clinic") == failure(1, "a name can't be merged into itself")
