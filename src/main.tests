@@ -348,6 +348,8 @@ fn with_duplicate(scene: fn()) {
 const merged_facts = "clinic\tnear\tlibrary\nclinic\tramp\tyes\n"
   + "library\tlift\tno\nlibrary\tlift\tyes\nlibrary\tramp\tyes\nmarket\tramp\tno\n"
 
+const merged_conflicts = "these facts conflict:\nlibrary\tlift\tno\nlibrary\tlift\tyes\n"
+
 fn expect_merged() {
   expect facts("find") == merged_facts
   expect facts("check") == "ok: all three orders hold the same 6 facts\n"
@@ -366,8 +368,7 @@ test "a merge is paused and resumed, and reports its conflicts" with scenarios {
     expect run_command("db unalias libary") == busy
 
     expect facts("resume")
-      == "merged \"libary\" into \"library\": 2 moved, 1 collapsed\n"
-        + "these facts conflict:\nlibrary\tlift\tno\nlibrary\tlift\tyes\n"
+      == "merged \"libary\" into \"library\": 2 moved, 1 collapsed\n" + merged_conflicts
     expect facts("resume") == "nothing is left to merge\n"
     expect_merged()
   })
@@ -392,8 +393,7 @@ test "a repeated merge speaks only of itself, and lists its conflicts" with scen
     _ = facts("merge libary library")
     _ = facts("merge clinic market --steps 0")
     expect facts("merge libary library")
-      == "nothing is left to merge from \"libary\" into \"library\"\n"
-        + "these facts conflict:\nlibrary\tlift\tno\nlibrary\tlift\tyes\n"
+      == "nothing is left to merge from \"libary\" into \"library\"\n" + merged_conflicts
   })
 }
 
@@ -415,7 +415,7 @@ test "whatever fails in a merge, the orders agree, and it ends the same" with sc
     _ = facts("check")
     expect facts("find") == merged_facts or (outcome.exit_code != 0 and facts("find") == before)
 
-    _ = facts("merge libary library")
+    expect facts("merge libary library").ends_with(merged_conflicts)
     power_loss()
     expect_merged()
   })
