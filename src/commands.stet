@@ -6,7 +6,7 @@ import ./audit
 import ./catalog
 import ./fact { Fact, Part, Pattern }
 import ./merging { Stage, StepSize }
-import ./names { Progress }
+import ./names { Merge, Progress }
 import ./order
 import ./store { change, create, view }
 
@@ -72,15 +72,9 @@ pub fn merge(folder: Path, duplicate: Str, kept: Str, pace: Pace) -> Text {
 
 pub fn resume(folder: Path, pace: Pace) -> Text {
   // This is a change so that it also makes durable a last step whose run was killed.
-  stage = change(folder, (edit store) => {
-    if store.unfinished is some(progress) {
-      Stage.unfinished(progress)
-    } else {
-      Stage.nothing_to_do
-    }
-  })
-
-  take_steps(folder, stage, pace)
+  unfinished = change(folder, (edit store) => store.unfinished)
+  progress = unfinished else return "nothing is left to merge\n"
+  take_steps(folder, :unfinished(progress), pace)
 }
 
 fn take_steps(folder: Path, take stage: Stage, pace: Pace) -> Text {
@@ -93,13 +87,14 @@ fn take_steps(folder: Path, take stage: Stage, pace: Pace) -> Text {
 
   match stage {
     :unfinished(progress) => "still merging {describe(progress)}\n"
-    :finished(progress) => {
-      rivals = conflicts(folder, progress.merge.kept)
-      heading = if rivals.is_empty() { "" } else { "these facts conflict:\n" }
-      "merged {describe(progress)}\n{heading}{rivals}"
-    }
-    :nothing_to_do => "nothing is left to merge\n"
+    :finished(progress) => "merged {describe(progress)}\n{conflicts_after(folder, progress.merge)}"
+    :done_before(done) => "nothing is left to merge from {done}\n{conflicts_after(folder, done)}"
   }
+}
+
+fn conflicts_after(folder: Path, done: Merge) -> Text {
+  rivals = conflicts(folder, done.kept)
+  if rivals.is_empty() { "" } else { "these facts conflict:\n{rivals}" }
 }
 
 fn describe(progress: Progress) -> Text {

@@ -17,7 +17,7 @@ pub fn Refusal.message(self) -> Text {
   }
 }
 
-pub type Stage = unfinished(Progress) | finished(Progress) | nothing_to_do
+pub type Stage = unfinished(Progress) | finished(Progress) | done_before(Merge)
 
 // Records the merge, and moves no facts yet. It's safe to ask for the same merge again.
 pub fn begin(edit store: Store, duplicate: Str, target: Str) -> Stage {
@@ -68,7 +68,7 @@ fn stage_of(store: Store, merge: Merge) -> Stage {
   if store.unfinished is some(progress) and progress.merge == merge {
     :unfinished(progress)
   } else {
-    :nothing_to_do
+    :done_before(merge)
   }
 }
 
@@ -91,12 +91,12 @@ pub fn step(edit store: Store, merge: Merge, size: StepSize) -> Stage {
     match result {
       :unfinished(progress) => store.unfinished == progress and progress.merge == merge
       :finished(_) => store.unfinished is none
-      :nothing_to_do => store.unfinished == old store.unfinished and store.trees == old store.trees
+      :done_before(_) => store.unfinished == old store.unfinished and store.trees == old store.trees
     }
   }
 
   claim if succeeds {
-    (result is :nothing_to_do) == ((old store.unfinished)?.merge != merge)
+    (result is :done_before(_)) == ((old store.unfinished)?.merge != merge)
   }
 
   claim every nodes: Nodes {
@@ -123,7 +123,7 @@ pub fn step(edit store: Store, merge: Merge, size: StepSize) -> Stage {
     }
   }
 
-  :unfinished(before) = stage_of(store, merge) else return :nothing_to_do
+  :unfinished(before) = stage_of(store, merge) else return :done_before(merge)
 
   facts = filed_under(store, merge.duplicate, limit: size)
   removed = store.apply(:remove, facts)

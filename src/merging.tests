@@ -62,8 +62,8 @@ test "a merge that looks like a mistake is refused" {
     expect begin(edit store, "no", "yes") fails Refusal.busy(_)
 
     _ = step(edit store, the_merge, 9)
-    expect step(edit store, the_merge, 9) == :nothing_to_do
-    expect begin(edit store, "Libary", "Library") == :nothing_to_do
+    expect step(edit store, the_merge, 9) == :done_before(the_merge)
+    expect begin(edit store, "Libary", "Library") == :done_before(the_merge)
     expect begin(edit store, "Library", "Libary") fails Refusal.merged_before(_)
     expect begin(edit store, "Libary", "Bus stop") fails Refusal.merged_before(_)
   })
