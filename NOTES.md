@@ -10,6 +10,13 @@
 - **Should invisible characters count in a name?** They do, unless they're trimmed from its ends or
   refused below. So a pasted zero-width space, or a no-break space between words, makes a second name
   that looks like the first. Dropping them now would hide any facts that already have one.
+- **Should a waiting change go ahead of new lookups?** It doesn't, so lookups that keep overlapping hold
+  it off for as long as they do. A second lock would let it in, and make those lookups wait.
+- **Should a merge of two properties list the conflicts that it makes?** It doesn't, since they're
+  under other subjects. `conflicts` shows them.
+- **Should there be commands to back up and restore?** There are none. Copying over a store's files
+  during a change damages it, though the change reports success. An old facts.root that's restored alone
+  can pass for the store as it was, and the next change then discards the newer pages.
 
 ## Rules that must always hold
 1. All three orders show exactly the same facts, after any kill or power cut.
@@ -38,5 +45,8 @@
 - A merge is refused if either name is in no fact, if the duplicate was already merged into something
   else, or if another merge is unfinished. Asking for the same merge again resumes it.
 - A merge can't be undone. `unalias` frees the old name once its merge has finished, and moves no facts.
-- A merge ends by listing the conflicts whose subject is the kept name. `conflicts` lists them all.
-- Lookups run side by side. A change waits for its turn, with no time limit.
+- A merge ends by listing the conflicts whose subject is the kept name, even if it was done before.
+  `conflicts` lists them all.
+- Lookups run side by side. A change waits until nothing else has the store, with no time limit.
+- A lookup, a change or a merge's step ends in the folder where it began, even if that's moved meanwhile.
+  The folder may be reached by a symbolic link, but facts.root and facts.pages can't be such links.
