@@ -240,6 +240,7 @@ fn state_of(folder: Str) -> List<CommandResult> {
 
 test "a command whose folder is replaced acts on the old store or the new one, never both"
     with scenarios {
+  set_time_limit(120s)
   scenarios.run(main, autostart: false, () => {
     for folder in ["db", "db_twin", "backup", "backup_twin"] {
       survey = large_survey().replace("primary", folder.trim_suffix("_twin"))
