@@ -5,6 +5,7 @@ import server/scenarios {
   CommandResult, check_all_or_nothing, check_concurrent, main_host, power_loss, read_file_bytes,
   run_command, write_file,
 }
+import ./fact { Fact }
 
 // Runs a command that has to succeed, on the store in db.
 fn facts(arguments: Str) -> Text {
@@ -489,5 +490,36 @@ test "every command refuses a name that no fact could have" with scenarios {
       expect run_command("db {command.replace("café", "' '").replace("thé", "' '")}")
         == failure(2, "a part can't be blank")
     }
+  })
+}
+
+// Files facts just as they're spelled, as an earlier version with other rules for names did.
+fn store_as_spelled(folder: Str, rows: [Fact]) {
+  _ = main_host().run_function(() => {
+    store.change("./{folder}", (edit stored) => stored.apply(:add, rows))
+  })
+}
+
+const marked_row = "\u{feff}library\tlift\tyes\n"
+
+fn with_marked_name(scene: fn()) {
+  with_store(() => {
+    store_as_spelled("db", [Fact("\u{feff}library", "lift", "yes")])
+    scene()
+  })
+}
+
+test "a name that was stored with a byte-order mark can be found, removed and merged"
+    with scenarios {
+  with_marked_name(() => {
+    (command, output) = each(
+      ("find -s \u{feff}library", marked_row),
+      ("remove \u{feff}library lift yes", "1 removed\n"),
+      (
+        "merge \u{feff}library library",
+        "merged \"\u{feff}library\" into \"library\": 1 moved, 0 collapsed\n" + merged_conflicts,
+      ),
+    )
+    expect facts(command) == output
   })
 }
