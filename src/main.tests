@@ -523,3 +523,66 @@ test "a name that was stored with a byte-order mark can be found, removed and me
     expect facts(command) == output
   })
 }
+
+// The one thing that keeps a name in a store.
+type Holder = subject | property | value | alias | kept_name
+
+fn hold_name(folder: Str, name: Str, holder: Holder) {
+  _ = run_command("{folder} init")
+  held = match holder {
+    :property => Fact("market", name, "no")
+    :value => Fact("market", "ramp", name)
+    :subject | :alias | :kept_name => Fact(name, "ramp", "no")
+  }
+
+  rival = Fact { ..held, value: "steep" }
+  store_as_spelled(folder, [held, rival, Fact("market", "ramp", "yes"), Fact("soko", "ramp", "no")])
+  then: List<Text> = match holder {
+    :subject | :property | :value => []
+    :alias => ["merge -- '{name}' soko"]
+    :kept_name => ["merge -- soko '{name}'", "remove soko ramp no", "remove soko ramp steep"]
+  }
+
+  for command in then { expect run_command("{folder} {command}").exit_code == 0 }
+}
+
+// Every way to give a name. An import is given a line of just that name, and what `find` printed.
+const ways_to_give: List<Text> = [
+  "find --subject=NAME",
+  "find --property=NAME",
+  "find --value=NAME",
+  "count --subject=NAME",
+  "tally value --property=NAME",
+  "conflicts -- NAME",
+  "explain --value=NAME",
+  "add -- NAME NAME NAME",
+  "import -",
+  "remove -- NAME ramp no",
+  "remove -- market NAME no",
+  "remove -- market ramp NAME",
+  "merge -- NAME market",
+  "merge -- market NAME",
+  "unalias -- NAME",
+]
+
+// What a command prints, and the state that it leaves, as sorted lines with NAME for the name.
+fn effect_of(command: Str, folder: Str, name: Str, holder: Holder) -> List<Text> {
+  hold_name(folder, name, holder)
+  survey = "{name}\t{name}\t{name}\r\n" + run_command("{folder} find").stdout
+  outcome = run_command("{folder} {command.replace("NAME", "'{name}'")}", input: survey)
+  ([outcome] + state_of(folder)).map(printed => {
+    text = "{printed.exit_code}\n{printed.stdout}{printed.stderr}".replace(name, "NAME")
+    text.lines().sorted().join("\n")
+  })
+}
+
+test "however a stored name is spelled, every command treats it as it would a plain one"
+    with scenarios {
+  set_time_limit(120s)
+  scenarios.run(main, autostart: false, () => {
+    name = each("\u{feff}market", "\u{feff}", "\u{200b}", "-City\u{a0} Ha\u{ad}ll", " cafe\u{301}")
+    holder = each(Holder.all)
+    command = each(ways_to_give)
+    expect effect_of(command, "db", name, holder) == effect_of(command, "twin", "Plain", holder)
+  })
+}
