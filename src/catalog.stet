@@ -64,6 +64,25 @@ pub fn remove(edit store: Store, fact: Fact) -> Bool {
   store.apply(:remove, copies) > 0
 }
 
+// Those of `names` that the store holds, in a fact or at either end of an alias. A kept name counts
+// even if its facts have all been removed, since `merges` still prints it.
+pub fn held_among(store: Store, take names: List<Str>) -> Set<Text> {
+  var held = Set<Text>()
+  if names.is_empty() { return held }
+
+  kept_names = Set.of(store.aliases.kept_for.values())
+  for name in names {
+    if store.aliases.kept_for.has(name) or kept_names.has(name) { held.add(name) }
+  }
+
+  names.sort()
+  for filed in store.trees {
+    held.extend(tree.first_parts_among(store.pages, filed, names))
+  }
+
+  held
+}
+
 // Whether a stored fact is one that was asked for, or will be when the merge has finished.
 spec fn is_match(store: Store, asked: Pattern, fact: Fact) -> Bool {
   shown = if store.unfinished is some(progress) { progress.merge.apply(fact) } else { fact }

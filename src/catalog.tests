@@ -70,6 +70,12 @@ fn Model.conflicts(self, subject: Int?) -> List<Fact> {
   })
 }
 
+fn Model.holds(self, word: Int) -> Bool {
+  @facts.any(parts => parts.has(word))
+    or @meaning[word] != word
+    or @meaning.count(meant => meant == word) > 1
+}
+
 fn fact_of(parts: [Int; 3]) -> Fact { Fact(words[parts[0]], words[parts[1]], words[parts[2]]) }
 fn word_at(index: Int?) -> Text? { words[try index] }
 fn random_parts(edit rng: random.Rng) -> [Int; 3] { [rng.below(5), rng.below(5), rng.below(5)] }
@@ -100,6 +106,9 @@ fn expect_same_answers(store: Store, model: Model, parts: [Int; 3]) {
     conflicts(store, word_at(subject), fact => found.push(fact))
     expect found == model.conflicts(subject)
   }
+
+  expect held_among(store, parts.map(word => words[word][..]))
+    == Set.of(parts.filter(word => model.holds(word)).map(word => copy words[word]))
 }
 
 fn take_random_step(edit store: Store, edit model: Model, edit rng: random.Rng) {
@@ -210,4 +219,14 @@ test "a count doesn't read the facts that it counts" {
   )
   expect pages_read_by(store => find(store, pattern, _ => {})) > 100
   expect pages_read_by(store => { _ = count(store, pattern) }) <= 2
+}
+
+test "looking for names reads only the pages that lead to them, and each of those once" {
+  create_large_store()
+  names = List.filled_by(2000, i => ["building {i / 3}", "door {i / 3}", "{i / 3} steps"][i % 3])
+  expect view("db", store => held_among(store, names.map(name => name[..]))).size == 40 + 25 + 37
+  expect pages_read_by(store => { _ = held_among(store, ["door 10"]) }) <= 6
+
+  reads = pages_read_by(store => { _ = held_among(store, names.map(name => name[..])) })
+  expect Set.of(Disk.read_at.calls.last_items(reads).map(call => call.args.at)).size == reads
 }

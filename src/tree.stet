@@ -50,6 +50,26 @@ fn below_part(pages: Pager, tree: Tree, part: Str) -> Tree {
   if entry.key == part { entry.below } else { Tree {} }
 }
 
+// Those of the sorted `names` that begin a filing. However many there are, no node is read twice.
+pub fn first_parts_among(pages: Pager, tree: Tree, names: [Str]) -> List<Text> {
+  if names.is_empty() { return [] }
+
+  current = load(pages, tree)
+  var found = List<Text>(), end = names.size
+  for entry in reverse current.entries {
+    start = names[..end].partition_point(name => name < entry.key)
+    if current.height > 0 {
+      found.append(first_parts_among(pages, entry.below, names[start..end]))
+    } else if start < end and names[start] == entry.key {
+      found.push(entry.key)
+    }
+
+    end = start
+  }
+
+  found
+}
+
 pub type Flow = go_on | stop
 
 // Visits the filings that begin with `prefix`, in order, until `visit` says to stop.
