@@ -1,6 +1,9 @@
 # Notes
 
 ## Open questions
+- **Should an untidy name be remembered once it has left the store?** It isn't, so from then on it's
+  tidied like any other. Repeating the `remove` that took its last fact, or the `unalias` that freed it,
+  then acts on the tidy name, and can remove that name's fact or alias.
 - **What is a conflict?** The spec doesn't say which properties may have several values. So any
   subject with two or more values for one property is listed as a conflict, for a person to judge.
 - **Does "everywhere" include properties?** It's taken to. A merge replaces the name wherever it is a
@@ -28,10 +31,17 @@
    disagree all stay visible.
 5. However often a merge is stopped and resumed, it ends the same, with no fact under the old name.
 6. A damaged file is reported, and never read as if it held other facts.
+7. Any name that the store prints can be given back, and means that same name, whichever version
+   stored it.
 
 ## Other rules
 - Parts are trimmed of spaces and byte-order marks, and put in Unicode's form NFC. Case counts, so
   "Ramp" and "ramp" are two names until they're merged.
+- The store also holds the name that an alias leads to, even with no facts left, since `merges` prints it.
+- A byte-order mark that begins an import belongs to the first name if the store holds that name with
+  it. Otherwise it's the file's, and the name after it counts as given exactly.
+- Bad input is refused before the store is opened, unless a part has only spaces and invisible
+  characters. That may be a stored name, and a line that has such a stored name isn't blank.
 - A part can be any length. It can't be blank, or have a tab, a line break, another control character
   or a mark that changes the direction of text.
 - Only `init` makes a store, so a mistyped folder doesn't start a second one. It leaves an existing

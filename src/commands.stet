@@ -4,51 +4,66 @@ import cli
 import tasks
 import ./audit
 import ./catalog
-import ./fact { Fact, Part, Pattern }
+import ./fact { Fact, Part }
+import ./input { GivenFact, GivenName, GivenPattern, Survey }
 import ./merging { Stage, StepSize }
 import ./names { Merge, Progress }
 import ./order
-import ./store { change, create, view }
+import ./store { Store, change, create, view }
 
 pub fn init(folder: Path) -> Text {
   create(folder)
   "the store is ready\n"
 }
 
-pub fn add(folder: Path, take facts: List<Fact>) -> Text {
+pub fn add(folder: Path, fact: GivenFact) -> Text {
+  change(folder, (edit store) => add_all(edit store, [fact.settle(store)]))
+}
+
+pub fn import_survey(folder: Path, take survey: Survey) -> Text {
+  change(folder, (edit store) => add_all(edit store, replace(edit survey, Survey()).settle(store)))
+}
+
+fn add_all(edit store: Store, take facts: List<Fact>) -> Text {
   given = facts.size
-  added = change(folder, (edit store) => catalog.add(edit store, replace(edit facts, [])))
+  added = catalog.add(edit store, facts)
   "{added} added, {given - added} already known\n"
 }
 
-pub fn remove(folder: Path, fact: Fact) -> Text {
-  was_there = change(folder, (edit store) => catalog.remove(edit store, fact))
+pub fn remove(folder: Path, fact: GivenFact) -> Text {
+  was_there = change(folder, (edit store) => catalog.remove(edit store, fact.settle(store)))
   "{Int(was_there)} removed\n"
 }
 
-pub fn find(folder: Path, pattern: Pattern) -> Text {
+pub fn find(folder: Path, pattern: GivenPattern) -> Text {
   var output = ""
-  view(folder, store => catalog.find(store, pattern, fact => add_line(edit output, fact)))
+  view(
+    folder,
+    store => catalog.find(store, pattern.settle(store), fact => add_line(edit output, fact)),
+  )
   output
 }
 
-pub fn count(folder: Path, pattern: Pattern) -> Text {
-  "{view(folder, store => catalog.count(store, pattern))}\n"
+pub fn count(folder: Path, pattern: GivenPattern) -> Text {
+  "{view(folder, store => catalog.count(store, pattern.settle(store)))}\n"
 }
 
-pub fn tally(folder: Path, pattern: Pattern, part: Part) -> Text {
-  totals = view(folder, store => catalog.tally(store, pattern, part))
+pub fn tally(folder: Path, pattern: GivenPattern, part: Part) -> Text {
+  totals = view(folder, store => catalog.tally(store, pattern.settle(store), part))
   totals.map(((name, total)) => "{total}\t{name}\n").join("")
 }
 
-pub fn conflicts(folder: Path, subject: Text?) -> Text {
+pub fn conflicts(folder: Path, subject: GivenName?) -> Text {
   var output = ""
-  view(folder, store => catalog.conflicts(store, subject, fact => add_line(edit output, fact)))
+  view(
+    folder,
+    store => catalog.conflicts(store, subject?.settle(store), fact => add_line(edit output, fact)),
+  )
   output
 }
 
-pub fn explain(folder: Path, pattern: Pattern) -> Text {
-  plan = view(folder, store => order.plan(store.aliases.resolve_pattern(pattern)))
+pub fn explain(folder: Path, pattern: GivenPattern) -> Text {
+  plan = view(folder, store => order.plan(store.aliases.resolve_pattern(pattern.settle(store))))
   "order {plan.order.name}: {(plan.prefix + ["*", "*", "*"])[..3].join(" > ")}\n"
 }
 
@@ -62,12 +77,12 @@ pub Pace is cli.Cli
 // A waiting command tries the lock about every millisecond, so this lets it in.
 const pause_between_steps = 2ms
 
-pub fn merge(folder: Path, duplicate: Str, kept: Str, pace: Pace) -> Text {
-  take_steps(
-    folder,
-    change(folder, (edit store) => merging.begin(edit store, duplicate, kept)),
-    pace,
-  )
+pub fn merge(folder: Path, duplicate: GivenName, kept: GivenName, pace: Pace) -> Text {
+  stage = change(folder, (edit store) => {
+    merging.begin(edit store, duplicate.settle(store), kept.settle(store))
+  })
+
+  take_steps(folder, stage, pace)
 }
 
 pub fn resume(folder: Path, pace: Pace) -> Text {
@@ -93,7 +108,8 @@ fn take_steps(folder: Path, take stage: Stage, pace: Pace) -> Text {
 }
 
 fn conflicts_after(folder: Path, done: Merge) -> Text {
-  rivals = conflicts(folder, done.kept)
+  var rivals = ""
+  view(folder, store => catalog.conflicts(store, done.kept, fact => add_line(edit rivals, fact)))
   if rivals.is_empty() { "" } else { "these facts conflict:\n{rivals}" }
 }
 
@@ -115,9 +131,12 @@ pub fn merges(folder: Path) -> Text {
   })
 }
 
-pub fn unalias(folder: Path, name: Str) -> Text {
-  was_alias = change(folder, (edit store) => merging.unalias(edit store, name))
-  if was_alias { "\"{name}\" is free to use again\n" } else { "\"{name}\" isn't an alias\n" }
+pub fn unalias(folder: Path, given: GivenName) -> Text {
+  change(folder, (edit store) => {
+    name = given.settle(store)
+    was_alias = merging.unalias(edit store, name)
+    if was_alias { "\"{name}\" is free to use again\n" } else { "\"{name}\" isn't an alias\n" }
+  })
 }
 
 pub fn check(folder: Path) -> Text {

@@ -1,7 +1,12 @@
 // Turns what people type into facts and patterns.
+//
+// What a spelling means depends on the names that the store holds. So it's taken in two stages:
+// what no store could accept is refused at once, and the rest is settled once the store is locked.
 import io
 import unicode
+import ./catalog
 import ./fact { Fact, Pattern }
+import ./store { Store }
 
 pub table Problem   | message: Str {
   blank             | "a part can't be blank"
@@ -12,69 +17,176 @@ pub table Problem   | message: Str {
 
 pub data BadLine { number: Int, problem: Problem }
 
-// Spellings that look the same are made the same. Case still counts.
-pub fn name(typed: Str) -> Text {
-  trimmed = trim(typed)
-  if trimmed.is_empty() { fail Problem.blank }
-  for character in trimmed.chars {
-    if character.is_unsafe_to_print() { fail Problem.control_character }
-  }
-
-  unicode.nfc(trimmed)
-}
-
 // A spreadsheet begins a file with a byte-order mark, so files that were joined have several.
 const byte_order_mark: Char = '\u{feff}'
 
-fn trim(text: Str) -> Str {
-  unicode.trim_where(text, character => character.is_space() or character == byte_order_mark)
+// Spellings that look the same are made the same. Case still counts.
+fn tidy(spelling: Str) -> Text {
+  unicode.nfc(
+    unicode.trim_where(spelling, character => character.is_space() or character == byte_order_mark)
+  )
 }
 
-pub fn whole_fact(subject: Str, property: Str, value: Str) -> Fact {
-  Fact { subject: name(subject), property: name(property), value: name(value) }
+// The name that a spelling means, in a store that holds the untidy names `held`.
+fn name(spelling: Str, held: Set<Text>) -> Text {
+  claim if held.has(spelling) { succeeds and result == spelling }
+
+  if held.has(spelling) { return spelling }
+
+  tidied = tidy(spelling)
+  if tidied.is_empty() { fail Problem.blank }
+  for character in tidied.chars {
+    if character.is_unsafe_to_print() { fail Problem.control_character }
+  }
+
+  tidied
 }
 
-pub fn pattern(subject: Text?, property: Text?, value: Text?) -> Pattern {
-  Pattern { subject: known_name(subject), property: known_name(property), value: known_name(value) }
+// A tidy spelling means itself either way, so the store isn't asked about it.
+fn untidy_names_held(store: Store, take spellings: List<Str>) -> Set<Text> {
+  spellings.retain(spelling => tidy(spelling) != spelling)
+  catalog.held_among(store, spellings)
 }
 
-pub fn known_name(typed: Text?) -> Text? { name(try typed) }
+// Such a spelling is blank, unless an earlier version stored it. None stored spaces alone.
+fn is_invisible(spelling: Str) -> Bool {
+  not unicode.trim(spelling).is_empty() and tidy(spelling).is_empty()
+}
 
-// Reads a fact from each line that isn't blank.
-pub fn read_facts(take reader: io.Reader) -> List<Fact> {
-  var facts = List<Fact>(), number = 0
-  reader.each_line(line => {
+pub type GivenName { spelling: Text }
+
+pub fn GivenName.new(spelling: Str) -> GivenName {
+  if not is_invisible(spelling) { _ = name(spelling, Set()) }
+  GivenName { spelling }
+}
+
+pub fn GivenName.settle(self, store: Store) -> Text {
+  name(@spelling, untidy_names_held(store, [@spelling]))
+}
+
+pub fn known_name(spelling: Text?) -> GivenName? { GivenName(try spelling) }
+
+pub data GivenFact { subject: GivenName, property: GivenName, value: GivenName }
+
+pub fn whole_fact(subject: Str, property: Str, value: Str) -> GivenFact {
+  GivenFact { subject: GivenName(subject), property: GivenName(property), value: GivenName(value) }
+}
+
+pub fn GivenFact.settle(self, store: Store) -> Fact {
+  Fact(@subject.settle(store), @property.settle(store), @value.settle(store))
+}
+
+pub data GivenPattern { subject: GivenName?, property: GivenName?, value: GivenName? }
+
+pub fn pattern(subject: Text?, property: Text?, value: Text?) -> GivenPattern {
+  GivenPattern {
+    subject: known_name(subject),
+    property: known_name(property),
+    value: known_name(value),
+  }
+}
+
+pub fn GivenPattern.settle(self, store: Store) -> Pattern {
+  Pattern {
+    subject: @subject?.settle(store),
+    property: @property?.settle(store),
+    value: @value?.settle(store),
+  }
+}
+
+// The lines of an import. Those with three tidy names mean the same to any store.
+pub type Survey { tidy_facts: List<Fact> = [], other_lines: List<Line> = [] }
+
+pub fn Survey.new() -> Survey { Survey {} }
+
+pub fn read_survey(take reader: io.Reader) -> Survey {
+  var survey = Survey {}, number = 0, has_invisible_part = false
+
+  // `each_line` would drop a byte-order mark at the start, which may belong to a stored name.
+  while reader.read_until('\n') is some(bytes) {
     number += 1
-    parsed = parse_line(line) catch problem { fail BadLine { number, problem } }
-    if parsed is some(fact) { facts.push(fact) }
-  })
+    line = Line { number, bytes }
+    if line.tidy_fact() is some(fact) {
+      survey.tidy_facts.push(fact)
+      continue
+    }
+
+    // After an invisible part, only the store can tell which line is the first bad one.
+    has_invisible_part = has_invisible_part or line.spellings().any(is_invisible)
+    if not has_invisible_part { _ = line.fact(Set()) }
+    survey.other_lines.push(line)
+  }
+
+  survey
+}
+
+// A fact for each line that isn't blank.
+pub fn Survey.settle(take self, store: Store) -> List<Fact> {
+  var facts = take @tidy_facts
+  held = untidy_names_held(store, @other_lines.flat_map(line => line.spellings()))
+  for line in @other_lines {
+    if line.fact(held) is some(fact) { facts.push(fact) }
+  }
 
   facts
 }
 
-// Returns none for a blank line.
-fn parse_line(line: [u8]) -> Fact? {
-  text = line.utf8() else fail Problem.not_utf8
-  if trim(text).is_empty() { return none }
-  [subject, property, value] = text.split('\t').list() else fail Problem.not_three_parts
-  whole_fact(subject, property, value)
+data Line { number: Int, bytes: List<u8> }
+
+// Returns none if the line isn't UTF-8.
+fn Line.parts(self) -> List<Str>? {
+  text = try @bytes.utf8()
+  text.trim_suffix("\r").split('\t').list()
 }
 
-test name {
+// A byte-order mark that begins the first line may be the file's, and no part of a name.
+fn Line.without_file_mark(self, first_part: Str) -> Str {
+  if @number == 1 { first_part.trim_prefix("\u{feff}") } else { first_part }
+}
+
+// Each spelling that may be one of the line's names.
+fn Line.spellings(self) -> List<Str> {
+  var parts = @parts() else return []
+  unmarked = @without_file_mark(parts[0])
+  if unmarked != parts[0] { parts.push(unmarked) }
+  parts
+}
+
+fn Line.tidy_fact(self) -> Fact? {
+  parts = try @parts()
+  fact = try (parse_parts(parts, Set()) catch _ { return none })
+  if parts == [fact.subject[..], fact.property[..], fact.value[..]] { fact } else { none }
+}
+
+// Returns none for a blank line.
+fn Line.fact(self, held: Set<Text>) -> Fact? {
+  var parts = @parts() else fail BadLine { number: @number, problem: :not_utf8 }
+  if not held.has(parts[0]) { parts[0] = @without_file_mark(parts[0]) }
+  parse_parts(parts, held) catch problem { fail BadLine { number: @number, problem } }
+}
+
+fn parse_parts(parts: [Str], held: Set<Text>) -> Fact? {
+  if parts.all(part => not held.has(part) and tidy(part).is_empty()) { return none }
+  [subject, property, value] = parts else fail Problem.not_three_parts
+  Fact { subject: name(subject, held), property: name(property, held), value: name(value, held) }
+}
+
+test tidy {
   " Side entrance\u{a0}" => "Side entrance"
   "\u{feff} Library"     => "Library"
   "Mu\u{303}rang'a"      => "Mũrang'a"
 }
 
-expect name(" ") fails :blank
-expect name("\u{feff}") fails :blank
-expect name("a\tb") fails :control_character
-expect name("\u{1b}[2J") fails :control_character
-expect parse_line("a\tb\tc\td") fails :not_three_parts
-expect parse_line([0xff]) fails :not_utf8
+expect name(" ", Set()) fails :blank
+expect name("\u{feff}", Set()) fails :blank
+expect name("a\tb", Set()) fails :control_character
+expect name("\u{1b}[2J", Set()) fails :control_character
+expect parse_parts(["a", "b", "c", "d"], Set()) fails :not_three_parts
+expect Line { number: 1, bytes: [0xff] }.fact(Set()) fails BadLine { problem: :not_utf8, .. }
 
 test "a name that was printed is the same name when it's typed again" (typed: Text) {
-  tidy = name(typed) catch _ { return }
-  expect name(tidy) == tidy
-  expect parse_line("{tidy}\t{tidy}\t{tidy}") == Fact(tidy, tidy, tidy)
+  tidied = name(typed, Set()) catch _ { return }
+  expect name(tidied, Set()) == tidied
+  line = Line { number: 1, bytes: "{tidied}\t{tidied}\t{tidied}".into_bytes() }
+  expect line.tidy_fact() == Fact(tidied, tidied, tidied)
 }

@@ -4,8 +4,8 @@ import io
 import system
 import ./commands { Pace }
 import ./contents { Nodes }
-import ./fact { Part, Pattern }
-import ./input
+import ./fact { Part }
+import ./input { GivenName, GivenPattern }
 import ./merging
 import ./pager
 import ./root
@@ -81,7 +81,7 @@ Known is cli.Cli {
   subject as "-s --subject NAME", property as "-p --property NAME", value as "-v --value NAME"
 }
 
-fn Known.pattern(self) -> Pattern { input.pattern(@subject, @property, @value) }
+fn Known.pattern(self) -> GivenPattern { input.pattern(@subject, @property, @value) }
 
 table Exit   | code: u8 {
   refused    | 1
@@ -94,8 +94,9 @@ fn run(folder: Path, command: Command) -> Text {
   match command {
     :init => commands.init(folder)
     :add(subject, property, value) =>
-      commands.add(folder, [input.whole_fact(subject, property, value)])
-    :import_file(file) => commands.add(folder, input.read_facts(io.reader_or_stdin(file.path())))
+      commands.add(folder, input.whole_fact(subject, property, value))
+    :import_file(file) =>
+      commands.import_survey(folder, input.read_survey(io.reader_or_stdin(file.path())))
     :remove(subject, property, value) =>
       commands.remove(folder, input.whole_fact(subject, property, value))
     :find(known) => commands.find(folder, known.pattern())
@@ -104,10 +105,10 @@ fn run(folder: Path, command: Command) -> Text {
     :conflicts(subject) => commands.conflicts(folder, input.known_name(subject))
     :explain(known) => commands.explain(folder, known.pattern())
     :merge(duplicate, kept, pace) =>
-      commands.merge(folder, input.name(duplicate), input.name(kept), pace)
+      commands.merge(folder, GivenName(duplicate), GivenName(kept), pace)
     :resume(pace) => commands.resume(folder, pace)
     :merges => commands.merges(folder)
-    :unalias(name) => commands.unalias(folder, input.name(name))
+    :unalias(name) => commands.unalias(folder, GivenName(name))
     :check => commands.check(folder)
   }
 }

@@ -586,3 +586,29 @@ test "however a stored name is spelled, every command treats it as it would a pl
     expect effect_of(command, "db", name, holder) == effect_of(command, "twin", "Plain", holder)
   })
 }
+
+test "a file's own byte-order mark doesn't hide the stored name after it" with scenarios {
+  with_marked_name(() => {
+    write_file("survey", each("", "\u{feff}") + marked_row)
+    expect facts("import survey") == "0 added, 1 already known\n"
+  })
+}
+
+test "only the parts that are spelled exactly as they're stored are left untidied" with scenarios {
+  with_marked_name(() => {
+    write_file("survey", "\n\u{feff}library\t door\twide \n\u{feff}library \tdoor\tnarrow\n")
+    _ = facts("import survey")
+    expect facts("find -p door") == "library\tdoor\tnarrow\n\u{feff}library\tdoor\twide\n"
+  })
+}
+
+test "bad input is refused at its first bad line, and before the store is opened if it can be"
+    with scenarios {
+  with_store(() => {
+    expect run_command("db import -", input: "a\tb\tc\na\t\u{feff}\tc\na\tb\n")
+      == failure(2, "line 2: a part can't be blank")
+    expect run_command("bd import -", input: "a \tb\tc\na\t\tc\n")
+      == failure(2, "line 2: a part can't be blank")
+    expect run_command("bd add a ' ' c") == failure(2, "a part can't be blank")
+  })
+}
