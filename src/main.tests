@@ -612,3 +612,12 @@ test "bad input is refused at its first bad line, and before the store is opened
     expect run_command("bd add a ' ' c") == failure(2, "a part can't be blank")
   })
 }
+
+test "a no-break space between a name's words doesn't hide its facts" with scenarios {
+  with_store(() => {
+    write_file("survey", "City Hall\tlift\tworking\nCity\u{a0}Hall\tlift\tbroken\n")
+    _ = facts("import survey")
+    expect facts(each("find -s 'City Hall'", "conflicts"))
+      == "City Hall\tlift\tbroken\nCity Hall\tlift\tworking\n"
+  })
+}
