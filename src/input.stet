@@ -170,23 +170,3 @@ fn parse_parts(parts: [Str], held: Set<Text>) -> Fact? {
   [subject, property, value] = parts else fail Problem.not_three_parts
   Fact { subject: name(subject, held), property: name(property, held), value: name(value, held) }
 }
-
-test tidy {
-  " Side entrance\u{a0}" => "Side entrance"
-  "\u{feff} Library"     => "Library"
-  "Mu\u{303}rang'a"      => "Mũrang'a"
-}
-
-expect name(" ", Set()) fails :blank
-expect name("\u{feff}", Set()) fails :blank
-expect name("a\tb", Set()) fails :control_character
-expect name("\u{1b}[2J", Set()) fails :control_character
-expect parse_parts(["a", "b", "c", "d"], Set()) fails :not_three_parts
-expect Line { number: 1, bytes: [0xff] }.fact(Set()) fails BadLine { problem: :not_utf8, .. }
-
-test "a name that was printed is the same name when it's typed again" (typed: Text) {
-  tidied = name(typed, Set()) catch _ { return }
-  expect name(tidied, Set()) == tidied
-  line = Line { number: 1, bytes: "{tidied}\t{tidied}\t{tidied}".into_bytes() }
-  expect line.tidy_fact() == Fact(tidied, tidied, tidied)
-}

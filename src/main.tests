@@ -478,7 +478,10 @@ test "every command trims and normalizes each of its names" with scenarios {
     }
 
     command = each(commands_with_names)
-    untidy = command.replace("café", "' cafe\u{301}\u{a0}'").replace("thé", "' the\u{301} '")
+    hidden = each("", "\u{200b}")
+    untidy = command
+      .replace("café", "' cafe{hidden}\u{301}\u{a0}'")
+      .replace("thé", "' the{hidden}\u{301} '")
     expect facts(untidy) == run_command("twin {command}").stdout
     for lookup in ["find", "merges"] { expect facts(lookup) == run_command("twin {lookup}").stdout }
   })
