@@ -10,9 +10,6 @@
   whole subject, property or value. It leaves alone a longer name that only contains it.
 - **What becomes of a merged name?** It stays as an alias of the name that was kept, so that an old
   survey can't bring the duplicate back.
-- **Should invisible characters count in a name?** They do, unless they're trimmed from its ends or
-  refused below. So a pasted zero-width space, or a no-break space between words, makes a second name
-  that looks like the first. Dropping them now would hide any facts that already have one.
 - **Should a waiting change go ahead of new lookups?** It doesn't, so lookups that keep overlapping hold
   it off for as long as they do. A second lock would let it in, and make those lookups wait.
 - **Should a merge of two properties list the conflicts that it makes?** It doesn't, since they're
@@ -35,22 +32,20 @@
    stored it.
 
 ## Other rules
-- Parts are trimmed of spaces and byte-order marks, and put in Unicode's form NFC. Case counts, so
-  "Ramp" and "ramp" are two names until they're merged.
 - The store also holds the name that an alias leads to, even with no facts left, since `merges` prints it.
 - A byte-order mark that begins an import belongs to the first name if the store holds that name with
   it. Otherwise it's the file's, and the name after it counts as given exactly.
 - Bad input is refused before the store is opened, unless a part has only spaces and invisible
   characters. That may be a stored name, and a line that has such a stored name isn't blank.
-- A part can be any length. It can't be blank, or have a tab, a line break, another control character
-  or a mark that changes the direction of text.
+- A part can be any length. Once it's tidied, it can't be blank, or have a tab, a line break, another
+  control character or a mark that changes the direction of text.
 - Only `init` makes a store, so a mistyped folder doesn't start a second one. It leaves an existing
   store as it is, and reports it as damaged if its root is bad, or its file of pages is missing or
   cut short. Only `check` reads every page.
 - A folder with only one of facts.root and facts.pages is a damaged store, to every command. An `init`
   that was cut short leaves facts.root.new as well, and can be run again.
 - Adding a fact that's there, or removing one that isn't, succeeds and says so.
-- An import skips blank lines. If any other line is bad, it adds nothing.
+- An import skips lines that tidying leaves blank. If any other line is bad, it adds nothing.
 - Facts are listed in the order that the lookup reads, sorted by their bytes.
 - A merge is refused if either name is in no fact, if the duplicate was already merged into something
   else, or if another merge is unfinished. Asking for the same merge again resumes it.

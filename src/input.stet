@@ -17,14 +17,29 @@ pub table Problem   | message: Str {
 
 pub data BadLine { number: Int, problem: Problem }
 
-// A spreadsheet begins a file with a byte-order mark, so files that were joined have several.
-const byte_order_mark: Char = '\u{feff}'
+// The soft hyphen, the zero-width space, the word joiner and the byte-order mark.
+fn is_dropped(character: Char) -> Bool {
+  character is '\u{ad}' | '\u{200b}' | '\u{2060}' | '\u{feff}'
+}
 
 // Spellings that look the same are made the same. Case still counts.
 fn tidy(spelling: Str) -> Text {
-  unicode.nfc(
-    unicode.trim_where(spelling, character => character.is_space() or character == byte_order_mark)
-  )
+  trimmed = unicode.trim_where(spelling, character => character.is_space() or is_dropped(character))
+
+  // This is just for speed.
+  if trimmed.is_ascii() and not trimmed.contains("  ") { return trimmed }
+
+  var spaced = ""
+  for character in trimmed.chars {
+    if is_dropped(character) { continue }
+    if unicode.category(character) is not :space_separator {
+      spaced.push_char(character)
+    } else if not spaced.ends_with(" ") {
+      spaced.push(' ')
+    }
+  }
+
+  unicode.nfc(spaced)
 }
 
 // The name that a spelling means, in a store that holds the untidy names `held`.

@@ -624,3 +624,29 @@ test "a no-break space between a name's words doesn't hide its facts" with scena
       == "City Hall\tlift\tbroken\nCity Hall\tlift\tworking\n"
   })
 }
+
+const pasted_survey = "City Hall\tlift\tworking\nCity\u{a0}Hall\tlift\tbroken\n\u{200b} \u{2060}\n"
+  + "City \u{200b} Hall\u{200b}\tli\u{ad}ft\tworking\nCity\u{2009} Ha\u{feff}ll\tramp\tyes\n"
+  + "City Hall\tramp\tno\nCity Ha\u{200d}ll\tramp\tyes\n"
+  + "Archives\tlift\tworking\nArchives\televator\tbroken\nArchives\tramp\tyes\nArchives\tramp\tno\n"
+  + "Mu\u{200b}\u{303}rang'a Market\televator\tnone\nMũrang'a  Market\tlift\tnone\n"
+
+fn with_pasted_survey(scene: fn()) {
+  scenarios.run(main, autostart: false, () => {
+    expect facts("init") == "the store is ready\n"
+    expect run_command("db import -", input: pasted_survey).stdout == "11 added, 1 already known\n"
+    scene()
+  })
+}
+
+test "pasted names are tidied, and then checked" with scenarios {
+  with_pasted_survey(() => {
+    expect facts("find -s 'City\u{202f}\u{2060}Hall'")
+      == "City Hall\tlift\tbroken\nCity Hall\tlift\tworking\n"
+        + "City Hall\tramp\tno\nCity Hall\tramp\tyes\n"
+    expect run_command("db add '\u{200b} \u{ad}' lift working")
+      == failure(2, "a part can't be blank")
+    expect run_command("db add 'City \t Hall' lift working")
+      == failure(2, "a part can't have a tab, a line break or another control character")
+  })
+}
