@@ -22,9 +22,13 @@ fn is_dropped(character: Char) -> Bool {
   character is '\u{ad}' | '\u{200b}' | '\u{2060}' | '\u{feff}'
 }
 
+fn trim(spelling: Str) -> Str {
+  unicode.trim_where(spelling, character => character.is_space() or is_dropped(character))
+}
+
 // Spellings that look the same are made the same. Case still counts.
 fn tidy(spelling: Str) -> Text {
-  trimmed = unicode.trim_where(spelling, character => character.is_space() or is_dropped(character))
+  trimmed = trim(spelling)
 
   // This is just for speed.
   if trimmed.is_ascii() and not trimmed.contains("  ") { return trimmed }
@@ -41,6 +45,8 @@ fn tidy(spelling: Str) -> Text {
 
   unicode.nfc(spaced)
 }
+
+fn is_tidy(spelling: Str) -> Bool { trim(spelling) == spelling and tidy(spelling) == spelling }
 
 // The name that a spelling means, in a store that holds the untidy names `held`.
 fn name(spelling: Str, held: Set<Text>) -> Text {
@@ -59,13 +65,13 @@ fn name(spelling: Str, held: Set<Text>) -> Text {
 
 // A tidy spelling means itself either way, so the store isn't asked about it.
 fn untidy_names_held(store: Store, take spellings: List<Str>) -> Set<Text> {
-  spellings.retain(spelling => tidy(spelling) != spelling)
+  spellings.retain(spelling => not is_tidy(spelling))
   catalog.held_among(store, spellings)
 }
 
 // Such a spelling is blank, unless an earlier version stored it. None stored spaces alone.
 fn is_invisible(spelling: Str) -> Bool {
-  not unicode.trim(spelling).is_empty() and tidy(spelling).is_empty()
+  not unicode.trim(spelling).is_empty() and trim(spelling).is_empty()
 }
 
 pub type GivenName { spelling: Text }
@@ -167,10 +173,11 @@ fn Line.spellings(self) -> List<Str> {
   parts
 }
 
+// Returns none unless the line is three tidy names.
 fn Line.tidy_fact(self) -> Fact? {
   parts = try @parts()
-  fact = try (parse_parts(parts, Set()) catch _ { return none })
-  if parts == [fact.subject[..], fact.property[..], fact.value[..]] { fact } else { none }
+  if not parts.all(is_tidy) { return none }
+  parse_parts(parts, Set()) catch _ { none }
 }
 
 // Returns none for a blank line.
@@ -181,7 +188,7 @@ fn Line.fact(self, held: Set<Text>) -> Fact? {
 }
 
 fn parse_parts(parts: [Str], held: Set<Text>) -> Fact? {
-  if parts.all(part => not held.has(part) and tidy(part).is_empty()) { return none }
+  if parts.all(part => not held.has(part) and trim(part).is_empty()) { return none }
   [subject, property, value] = parts else fail Problem.not_three_parts
   Fact { subject: name(subject, held), property: name(property, held), value: name(value, held) }
 }
