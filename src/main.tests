@@ -650,3 +650,19 @@ test "pasted names are tidied, and then checked" with scenarios {
       == failure(2, "a part can't have a tab, a line break or another control character")
   })
 }
+
+test "a merge of properties lists the conflicts of the kept one, old and new" with scenarios {
+  with_pasted_survey(() => {
+    listed = "these facts conflict:\nArchives\tlift\tbroken\nArchives\tlift\tworking\n"
+      + "City Hall\tlift\tbroken\nCity Hall\tlift\tworking\n"
+    finish = each("merge elevator lift", "resume")
+    if finish == "resume" {
+      expect facts("merge ele\u{ad}vator lift --steps 0")
+        == "still merging \"elevator\" into \"lift\": 0 moved, 0 collapsed\n"
+    }
+
+    expect facts(finish) == "merged \"elevator\" into \"lift\": 1 moved, 1 collapsed\n" + listed
+    expect facts("merge elevator lift")
+      == "nothing is left to merge from \"elevator\" into \"lift\"\n" + listed
+  })
+}
