@@ -1,4 +1,5 @@
 // These tests run the real main on a simulated machine.
+import random
 import sim
 import tasks
 import server/scenarios {
@@ -666,3 +667,41 @@ test "a merge of properties lists the conflicts of the kept one, old and new" wi
       == "nothing is left to merge from \"elevator\" into \"lift\"\n" + listed
   })
 }
+
+// With so few names, each is a subject, a property and a value, and most merges make conflicts.
+fn random_survey(seed: u64) -> Text {
+  var rng = random.new(seed), survey = "a\tb\tc\n"
+  for _ in 0..16 {
+    survey += List.filled_by(3, _ => ["a", "ab", "b", "c"][rng.below(4)]).join("\t") + "\n"
+  }
+
+  survey
+}
+
+test "a merge lists each conflict that it made, with the kept name's others and no more" (seed: u64)
+    with scenarios {
+  scenarios.run(main, autostart: false, () => {
+    write_file("survey", random_survey(seed))
+    for command in ["init", "import survey"] { _ = facts(command) }
+    before = facts("conflicts")
+
+    var report = facts("merge a b"), kept = "b"
+    is_repeated_during_another = each(false, true)
+    if is_repeated_during_another {
+      _ = facts("merge b c --steps 1 --step-size 1")
+      report = facts("merge a b")
+      kept = "c"
+    }
+
+    listed = report.lines().filter(line => line.has('\t'))
+    after = facts("conflicts")
+    expect listed == after.lines().filter(line => subject_and_property(line).has(kept))
+    for line in after.lines() {
+      expect listed.has(line)
+        or before.lines()
+          .any(earlier => subject_and_property(earlier) == subject_and_property(line))
+    }
+  })
+}
+
+fn subject_and_property(line: Str) -> List<Str> { copy line.split('\t').list()[..2] }
