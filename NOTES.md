@@ -12,8 +12,6 @@
   survey can't bring the duplicate back.
 - **Should a waiting change go ahead of new lookups?** It doesn't, so lookups that keep overlapping hold
   it off for as long as they do. A second lock would let it in, and make those lookups wait.
-- **Should a merge of two properties list the conflicts that it makes?** It doesn't, since they're
-  under other subjects. `conflicts` shows them.
 - **Should there be commands to back up and restore?** There are none. Copying over a store's files
   during a change damages it, though the change reports success. An old facts.root that's restored alone
   can pass for the store as it was, and the next change then discards the newer pages.
@@ -30,6 +28,7 @@
 6. A damaged file is reported, and never read as if it held other facts.
 7. Any name that the store prints can be given back, and means that same name, whichever version
    stored it.
+8. A finished merge lists every conflict that it made, if that conflict still stands.
 
 ## Other rules
 - The store also holds the name that an alias leads to, even with no facts left, since `merges` prints it.
@@ -50,8 +49,9 @@
 - A merge is refused if either name is in no fact, if the duplicate was already merged into something
   else, or if another merge is unfinished. Asking for the same merge again resumes it.
 - A merge can't be undone. `unalias` frees the old name once its merge has finished, and moves no facts.
-- A merge ends by listing the conflicts whose subject is the kept name, even if it was done before.
-  `conflicts` lists them all.
+- A merge ends by listing the conflicts whose subject or property is the kept name, old or new, each fact
+  once, in the order of `conflicts`. It reads no fact that lacks that name. So does a `resume` that
+  finishes it, and the same merge if it's asked for again. A `resume` with nothing to do lists none.
 - Lookups run side by side. A change waits until nothing else has the store, with no time limit.
 - A lookup, a change or a merge's step ends in the folder where it began, even if that's moved meanwhile.
   The folder may be reached by a symbolic link, but facts.root and facts.pages can't be such links.

@@ -169,6 +169,30 @@ pub fn conflicts(store: Store, subject: Text?, visit: fn(Fact)) {
   })
 }
 
+// The conflicts whose subject or property is `name`, in the order of `conflicts`. A merge into that
+// name makes no others, since merging two values never gives a property more of them.
+pub fn conflicts_under(store: Store, name: Str, visit: fn(Fact)) {
+  // It reads only the parts of an order whose facts all have that name.
+  claim before Store.scan(_, plan, _) {
+    every fact: Fact {
+      if store.aliases.lead_through(store.unfinished) and plan.selects(fact) {
+        is_match(store, Pattern { subject: name }, fact)
+          or is_match(store, Pattern { property: name }, fact)
+      }
+    }
+  } except [visit]
+
+  var facts = List<Fact>()
+  find(store, Pattern { subject: name }, fact => facts.push(fact))
+  find(store, Pattern { property: name }, fact => facts.push(fact))
+  facts.sort_by(fact => (fact.subject[..], fact.property[..], fact.value[..]))
+  facts.dedup()
+  for rivals in facts.chunks_by(fact => (fact.subject[..], fact.property[..])) {
+    if rivals.size == 1 { continue }
+    for fact in rivals { visit(fact) }
+  }
+}
+
 // The stored facts that will match `pattern` when the merge has finished.
 fn stored_sources(store: Store, merge: Merge, pattern: Pattern) -> List<Fact> {
   claim every fact: Fact {

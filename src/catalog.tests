@@ -107,6 +107,12 @@ fn expect_same_answers(store: Store, model: Model, parts: [Int; 3]) {
     expect found == model.conflicts(subject)
   }
 
+  var listed = List<Fact>()
+  conflicts_under(store, words[parts[1]], fact => listed.push(fact))
+  kept = words[model.meaning[parts[1]]]
+  expect listed
+    == model.conflicts(none).filter(fact => fact.subject == kept or fact.property == kept)
+
   expect held_among(store, parts.map(word => words[word][..]))
     == Set.of(parts.filter(word => model.holds(word)).map(word => copy words[word]))
 }
@@ -200,6 +206,10 @@ test "a lookup reads only the pages that lead to its matches" {
   expect pages_read_by(store => find(store, pattern, _ => {})) <= most_pages
   expect pages_read_by(store => { _ = tally(store, pattern, :value) }) <= most_pages
   expect pages_read_by(store => conflicts(store, "building 20", _ => {})) <= most_pages
+  for name in ["building 20", "door 10", "29 steps"] {
+    // This follows a path of two in a second order.
+    expect pages_read_by(store => conflicts_under(store, name, _ => {})) <= most_pages + 2
+  }
 
   // An unfinished merge adds the same again, under the duplicate.
   _ = change("db", (edit store) => merging.begin(edit store, "building 21", "building 20"))

@@ -109,7 +109,10 @@ fn take_steps(folder: Path, take stage: Stage, pace: Pace) -> Text {
 
 fn conflicts_after(folder: Path, done: Merge) -> Text {
   var rivals = ""
-  view(folder, store => catalog.conflicts(store, done.kept, fact => add_line(edit rivals, fact)))
+  view(
+    folder,
+    store => catalog.conflicts_under(store, done.kept, fact => add_line(edit rivals, fact)),
+  )
   if rivals.is_empty() { "" } else { "these facts conflict:\n{rivals}" }
 }
 
