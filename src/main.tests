@@ -3,8 +3,8 @@ import random
 import sim
 import tasks
 import server/scenarios {
-  CommandResult, check_all_or_nothing, check_concurrent, main_host, power_loss, read_file_bytes,
-  run_command, write_file,
+  CommandResult, HostProcess, check_all_or_nothing, check_concurrent, main_host, power_loss,
+  read_file_bytes, run_command, start_command, write_file,
 }
 import ./fact { Fact }
 
@@ -705,3 +705,29 @@ test "a merge lists each conflict that it made, with the kept name's others and 
 }
 
 fn subject_and_property(line: Str) -> List<Str> { copy line.split('\t').list()[..2] }
+
+// Holds the store as a slow lookup does, or if the lock isn't shared, as a copy under flock does.
+fn while_store_is_held(shared: Bool, scene: fn()) {
+  _lock = main_host().run_function(() => io.lock("db/", shared: shared))
+  scene()
+}
+
+// Starts a command, and gives it time to end or to begin waiting.
+fn launch(arguments: Str) -> HostProcess {
+  process = start_command("db {arguments}")
+  sim.sleep(50ms)
+  process
+}
+
+fn output_of(process: HostProcess) -> Text {
+  expect process.wait_for_exit(5s) == 0
+  process.stdout()
+}
+
+test "a lookup doesn't overtake an add that's waiting" with scenarios {
+  with_store(() => {
+    var started = List<HostProcess>()
+    while_store_is_held(true, () => started = [launch("add school ramp yes"), launch("count")])
+    expect started.map(output_of) == ["1 added, 0 already known\n", "5\n"]
+  })
+}
