@@ -731,3 +731,88 @@ test "a lookup doesn't overtake an add that's waiting" with scenarios {
     expect started.map(output_of) == ["1 added, 0 already known\n", "5\n"]
   })
 }
+
+test "every kind of lookup waits behind every kind of change, until that's killed" with scenarios {
+  with_store(() => {
+    changes: List<Text> = [
+      "init",
+      "add a b c",
+      "import survey",
+      "remove a b c",
+      "merge clinic library",
+      "resume",
+      "unalias a",
+    ]
+    lookups = every_command.filter(command => not changes.has(command) and command != "import -")
+    write_file("survey", "")
+    while_store_is_held(true, () => {
+      change = launch(each(changes))
+      behind = lookups.map(lookup => launch(lookup))
+      expect behind.all(lookup => lookup.exit_code() is none)
+      change.signal(:kill)
+      for lookup in behind { expect lookup.wait_for_exit(50ms) == 0 }
+    })
+  })
+}
+
+test "in any crowd, a lookup sees each change that was waiting when it started" (seed: u64)
+    with scenarios {
+  with_store(() => {
+    var rng = random.new(seed), changes = Map<Int, HostProcess>(), lookups = Map<Int, HostProcess>()
+    while_store_is_held(each(true, false), () => {
+      before = read_file_bytes("db/facts.root")
+      for arrival in 0..12 {
+        match rng.below(5) {
+          0 | 1 => changes[arrival] = launch("add school door {arrival}")
+          2 | 3 => lookups[arrival] = launch("find -s school")
+          else => if changes.swap_remove(rng.below(arrival + 1)) is some(change) {
+            change.signal(:kill)
+          }
+        }
+      }
+
+      expect read_file_bytes("db/facts.root") == before
+    })
+
+    for _, change in changes { expect output_of(change) == "1 added, 0 already known\n" }
+    for started, lookup in lookups {
+      seen = output_of(lookup)
+      for arrival, _ in changes {
+        if arrival < started { expect seen.contains("school\tdoor\t{arrival}\n") }
+      }
+    }
+  })
+}
+
+test "wherever a lookup has stalled, it doesn't let later ones overtake a change" with scenarios {
+  with_store(() => while_store_is_held(true, () => {
+    _ = paused_at_each_operation("find", () => {
+      change = launch("add school ramp yes")
+      lookup = launch("count")
+      expect lookup.exit_code() is none
+      change.signal(:kill)
+      expect output_of(lookup) == "4\n"
+    })
+  }))
+}
+
+test "a lookup doesn't wait behind a change that came after it" with scenarios {
+  with_store(() => while_store_is_held(true, () => {
+    earlier = launch("add a b c")
+    lookup = launch("count")
+    later = launch("add d e f")
+    earlier.signal(:kill)
+    expect output_of(lookup) == "4\n"
+    later.signal(:kill)
+  }))
+}
+
+test "lookups get in between the steps of a long merge" with scenarios {
+  with_store(() => {
+    write_file("survey", large_survey())
+    _ = facts("import survey")
+    merge = launch("merge yes no --step-size 1")
+    for _ in 0..5 { expect facts("merges").starts_with("still merging") }
+    expect output_of(merge).starts_with("merged")
+  })
+}
