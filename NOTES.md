@@ -10,8 +10,6 @@
   whole subject, property or value. It leaves alone a longer name that only contains it.
 - **What becomes of a merged name?** It stays as an alias of the name that was kept, so that an old
   survey can't bring the duplicate back.
-- **Should a waiting change go ahead of new lookups?** It doesn't, so lookups that keep overlapping hold
-  it off for as long as they do. A second lock would let it in, and make those lookups wait.
 - **Should there be commands to back up and restore?** There are none. Copying over a store's files
   during a change damages it, though the change reports success. An old facts.root that's restored alone
   can pass for the store as it was, and the next change then discards the newer pages.
@@ -29,6 +27,7 @@
 7. Any name that the store prints can be given back, and means that same name, whichever version
    stored it.
 8. A finished merge lists every conflict that it made, if that conflict still stands.
+9. New lookups never keep a waiting change out.
 
 ## Other rules
 - The store also holds the name that an alias leads to, even with no facts left, since `merges` prints it.
@@ -53,5 +52,8 @@
   once, in the order of `conflicts`. It reads no fact that lacks that name. So does a `resume` that
   finishes it, and the same merge if it's asked for again. A `resume` with nothing to do lists none.
 - Lookups run side by side. A change waits until nothing else has the store, with no time limit.
+  Lookups that start meanwhile wait behind it, even while it's suspended, but not once it's killed.
+  `init` and each step of a merge count as changes. Waiting changes go in no set order.
+- A lookup writes nothing, and needs only permission to read the store.
 - A lookup, a change or a merge's step ends in the folder where it began, even if that's moved meanwhile.
   The folder may be reached by a symbolic link, but facts.root and facts.pages can't be such links.

@@ -16,6 +16,7 @@ claim never uses files except [
   files.read,
   io.Folder.open_to_edit,
   io.Folder.lock,
+  system.Disk.lock,
   store.create,
   store.begin_change,
   store.Store.commit,

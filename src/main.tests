@@ -178,7 +178,7 @@ const longest_pause = 1s
 
 // Pauses a command before each of its file operations in turn, and calls `meanwhile` there.
 fn paused_at_each_operation(arguments: Str, meanwhile: concurrent fn()) -> Text {
-  last_operation = 30
+  last_operation = 36
   operation = each(1..=last_operation)
   (output, interruption) =
     sim.pause_at_file_operation(operation, longest_pause, () => facts(arguments), _ => meanwhile())

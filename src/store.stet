@@ -13,6 +13,7 @@ import ./pager { Damage, PageSize, Pager }
 import ./root { Root }
 import ./tree { Flow }
 import ./tree_edit { Action }
+import ./waiting
 
 pub type Store {
   pub readonly pages: Pager,
@@ -35,7 +36,7 @@ const pages_name = "facts.pages"
 // Makes an empty store, unless the folder has one already.
 pub fn create(path: Path, page_size: PageSize = default_page_size) {
   folder = Folder.open_or_create(path)
-  _lock = folder.lock()
+  _lock = lock_to_change(folder)
   if read_root(folder) is some(saved) {
     Store(open_pages(folder), saved).pages.check_size()
     return folder.sync()
@@ -50,9 +51,10 @@ pub fn create(path: Path, page_size: PageSize = default_page_size) {
 // Reads the store. Other readers may run meanwhile, and a change waits.
 pub fn view<T: Owned, E>(path: Path, look: fn(Store) -> T fails E) -> T {
   claim before read_root(opened) { Folder.lock(opened, _, true) returned _ } except [look]
+  claim never uses files except [files.read, Folder.lock]
 
   folder = Folder.open_to_read(path) catch io.Error { reason: :missing, .. } { fail NoStore {} }
-  _lock = folder.lock(shared: true)
+  _lock = lock_to_view(folder)
   saved = read_root(folder) else fail NoStore {}
   look(Store(open_pages(folder), saved))
 }
@@ -63,11 +65,28 @@ pub fn change<T: Owned, E>(path: Path, work: fn(edit Store) -> T fails E) -> T {
   claim before read_root(opened) { Folder.lock(opened, _, false) returned _ } except [work]
 
   folder = Folder.open_to_edit(path) catch io.Error { reason: :missing, .. } { fail NoStore {} }
-  _lock = folder.lock()
+  _lock = lock_to_change(folder)
   var store = begin_change(folder)
   outcome = work(edit store)
   store.commit(folder)
   outcome
+}
+
+fn lock_to_view(folder: Folder) -> io.Lock {
+  if open_line(folder) is some(line) { waiting.give_way(line) }
+  folder.lock(shared: true)
+}
+
+fn lock_to_change(folder: Folder) -> io.Lock {
+  line = open_line(folder)  // Its place lasts until this is closed, once the lock has been taken.
+  if line is some(file) { waiting.join(file) }
+  folder.lock()
+}
+
+// The line is kept on the file of pages, which is never replaced. If that's missing, there's no
+// store or a damaged one, and which it is can only be told under the lock.
+fn open_line(folder: Folder) -> io.File? {
+  folder.open(pages_name) catch io.Error { reason: :missing, .. } { return none }
 }
 
 fn Store.new(take file: io.File, take saved: Root) -> Store {
