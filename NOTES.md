@@ -4,15 +4,10 @@
 - **Should an untidy name be remembered once it has left the store?** It isn't, so from then on it's
   tidied like any other. Repeating the `remove` that took its last fact, or the `unalias` that freed it,
   then acts on the tidy name, and can remove that name's fact or alias.
-- **What is a conflict?** The spec doesn't say which properties may have several values. So any
-  subject with two or more values for one property is listed as a conflict, for a person to judge.
-- **Does "everywhere" include properties?** It's taken to. A merge replaces the name wherever it is a
-  whole subject, property or value. It leaves alone a longer name that only contains it.
-- **What becomes of a merged name?** It stays as an alias of the name that was kept, so that an old
-  survey can't bring the duplicate back.
-- **Should there be commands to back up and restore?** There are none. Copying over a store's files
-  during a change damages it, though the change reports success. An old facts.root that's restored alone
-  can pass for the store as it was, and the next change then discards the newer pages.
+- **Should an untidy name be merged into a tidy spelling that no fact has?** That's refused, like any
+  merge into an unknown name. Add one of its facts under the tidy spelling first.
+- **How should a name be given that's too long for a command line** (128 KB on Linux)? Only `import`
+  can take it, so it can't be removed or merged.
 
 ## Rules that must always hold
 1. All three orders show exactly the same facts, after any kill or power cut.
@@ -45,6 +40,9 @@
 - Adding a fact that's there, or removing one that isn't, succeeds and says so.
 - An import skips lines that tidying leaves blank. If any other line is bad, it adds nothing.
 - Facts are listed in the order that the lookup reads, sorted by their bytes.
+- Any subject with two or more values for one property is a conflict, for a person to judge.
+- A merge replaces the name wherever it is a whole subject, property or value, and leaves alone a longer
+  name that only contains it. The old name stays as an alias of the kept one.
 - A merge is refused if either name is in no fact, if the duplicate was already merged into something
   else, or if another merge is unfinished. Asking for the same merge again resumes it.
 - A merge can't be undone. `unalias` frees the old name once its merge has finished, and moves no facts.
@@ -57,3 +55,4 @@
 - A lookup writes nothing, and needs only permission to read the store.
 - A lookup, a change or a merge's step ends in the folder where it began, even if that's moved meanwhile.
   The folder may be reached by a symbolic link, but facts.root and facts.pages can't be such links.
+- There are no commands to back up and restore. README.md shows how to do both.
