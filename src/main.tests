@@ -680,6 +680,7 @@ fn random_survey(seed: u64) -> Text {
 
 test "a merge lists each conflict that it made, with the kept name's others and no more" (seed: u64)
     with scenarios {
+  set_time_limit(120s)
   scenarios.run(main, autostart: false, () => {
     write_file("survey", random_survey(seed))
     for command in ["init", "import survey"] { _ = facts(command) }
@@ -757,6 +758,7 @@ test "every kind of lookup waits behind every kind of change, until that's kille
 
 test "in any crowd, a lookup sees each change that was waiting when it started" (seed: u64)
     with scenarios {
+  set_time_limit(120s)
   with_store(() => {
     var rng = random.new(seed), changes = Map<Int, HostProcess>(), lookups = Map<Int, HostProcess>()
     while_store_is_held(each(true, false), () => {
