@@ -1,13 +1,9 @@
 # Notes
 
 ## Open questions
-- **Should an untidy name be remembered once it has left the store?** It isn't, so from then on it's
-  tidied like any other. Repeating the `remove` that took its last fact, or the `unalias` that freed it,
-  then acts on the tidy name, and can remove that name's fact or alias.
-- **Should an untidy name be merged into a tidy spelling that no fact has?** That's refused, like any
-  merge into an unknown name. Add one of its facts under the tidy spelling first.
-- **How should a name be given that's too long for a command line** (128 KB on Linux)? Only `import`
-  can take it, so it can't be removed or merged.
+- **What should a running `merge` or `resume` say if its merge is undone between two steps?** It stops
+  and succeeds with "nothing is left to merge from …", as when another run has finished the merge.
+  Only `merges` tells the two apart.
 
 ## Rules that must always hold
 1. All three orders show exactly the same facts, after any kill or power cut.
@@ -23,9 +19,15 @@
    stored it.
 8. A finished merge lists every conflict that it made, if that conflict still stands.
 9. New lookups never keep a waiting change out.
+10. A merge followed by its unmerge leaves exactly the facts and aliases that were there before, however
+    far the merge got.
+11. An unmerge loses no fact that was given and not removed, brings back none that was removed, and
+    undoes no other merge.
+12. After any kill, an unmerge is all there or not there at all.
 
 ## Other rules
 - The store also holds the name that an alias leads to, even with no facts left, since `merges` prints it.
+  An untidy name isn't remembered once it has left the store.
 - A byte-order mark that begins an import belongs to the first name if the store holds that name with
   it. Otherwise it's the file's, and the name after it counts as given exactly.
 - Bad input is refused before the store is opened, unless a part has only spaces and invisible
@@ -45,7 +47,20 @@
   name that only contains it. The old name stays as an alias of the kept one.
 - A merge is refused if either name is in no fact, if the duplicate was already merged into something
   else, or if another merge is unfinished. Asking for the same merge again resumes it.
-- A merge can't be undone. `unalias` frees the old name once its merge has finished, and moves no facts.
+- Each fact shows under the names that it was given with, as changed by the merges that still stand. An
+  `add` or an imported line counts as given even if it was already known. A `remove` takes the fact away
+  under every name that it was given with.
+- `unmerge NAME` undoes the one merge that made NAME an alias, finished or not, in one change. Names that
+  were merged into NAME stand for it again. A merge into an alias counts as one into the kept name that
+  it printed, and asking again for a merge that already holds records nothing new.
+- An unmerge counts as restored the facts that `find` newly shows, and as withdrawn those that it no
+  longer shows. It lists no conflicts, and leaves the other lines of `merges` in their order.
+- An unmerge of a name that isn't an alias succeeds and says so. Any other is refused while another merge
+  is unfinished, or else if an earlier version began its merge.
+- `unalias` frees the old name once its merge has finished, moves no facts, and makes that one merge
+  final. What was given under the name, or merged into it, passes to the name that it was merged into.
+- An earlier version's alias counts as merged into the name that it stood for when this version met it.
+  Once this version has changed a store, earlier ones refuse it, so they can't spoil what's kept for undoing.
 - A merge ends by listing the conflicts whose subject or property is the kept name, old or new, each fact
   once, in the order of `conflicts`. It reads no fact that lacks that name. So does a `resume` that
   finishes it, and the same merge if it's asked for again. A `resume` with nothing to do lists none.
