@@ -77,8 +77,16 @@ pub fn Merge.sources(self, pattern: Pattern) -> List<Pattern> {
   sources
 }
 
-// Each name that was merged away, and the name that it now stands for.
-pub type Aliases { pub readonly kept_for: Map<Text, Text> = Map() }
+// A merge that still stands. The name that it was merged into may have been merged since.
+pub data Alias { name: Text, merged_into: Text, can_undo: Bool }
+
+pub type Aliases {
+  // Each name that was merged away, and the name that it now stands for.
+  pub readonly kept_for: Map<Text, Text> = Map(),
+  // The merge that made each of them an alias, oldest first. Earlier versions didn't record theirs,
+  // which are entered only when the name that they stand for is merged in its turn.
+  history: List<Alias> = [],
+}
   // An alias leads straight to a name that is in use, so there are no chains or loops.
   claim every _, kept in @kept_for { not @kept_for.has(kept) }
 
@@ -137,15 +145,55 @@ pub fn Aliases.record(edit self, merge: Merge) {
     @leads(name, if before == merge.duplicate { merge.kept } else { before })
   }
 
+  recorded = @family(merge.duplicate)
+  for name, kept in @kept_for {
+    if kept == merge.duplicate and not recorded.has(name) {
+      @history.push(Alias { name, merged_into: kept, can_undo: false })
+    }
+  }
+
   for _, edit kept in @kept_for { kept = merge.rename(kept) }
   @kept_for[merge.duplicate] = merge.kept
+  @history.push(Alias { name: merge.duplicate, merged_into: merge.kept, can_undo: true })
 }
 
-// Returns whether the name was an alias.
+pub fn Aliases.get(self, name: Str) -> Alias? { @history.first_where(alias => alias.name == name) }
+
+// The name, and all that were merged into it, directly or through others.
+pub fn Aliases.family(self, name: Str) -> Set<Text> {
+  var family = Set<Text>()
+  family.add(name)
+
+  // Nothing is merged into an alias, so a name's own merge is later than every merge into it.
+  for alias in reverse @history {
+    if family.has(alias.merged_into) { family.add(alias.name) }
+  }
+
+  family
+}
+
+// The name stands for itself again, and the rest of its family stand for it.
+pub fn Aliases.undo(edit self, name: Str) {
+  family = @family(name)
+  @history.retain(alias => alias.name != name)
+  @kept_for.retain((alias, _) => alias != name)
+  for alias, edit kept in @kept_for {
+    if family.has(alias) { kept = name }
+  }
+}
+
+// Makes the name's merge final, and returns whether it was an alias.
 pub fn Aliases.forget(edit self, name: Str) -> Bool {
   claim result == (old @kept_for).has(name) and not @kept_for.has(name)
   claim every other: Text {
     other == name or @kept_for.get(other) == (old @kept_for).get(other)
+  }
+
+  if @get(name) is some(freed) {
+    @history.retain(alias => alias.name != name)
+    for edit alias in @history {
+      if alias.merged_into == name { alias.merged_into = freed.merged_into }
+    }
   }
 
   @kept_for.swap_remove(name) is not none

@@ -24,3 +24,43 @@ test "an alias follows its place through later merges" {
   expect aliases.resolve_pattern(Pattern { subject: "a", value: "b" })
     == Pattern { subject: "c", value: "b" }
 }
+
+// a was merged into b, then b into c, and then c into d.
+fn chain() -> Aliases {
+  var aliases = Aliases()
+  for (duplicate, kept) in [("a", "b"), ("b", "c"), ("c", "d")] {
+    aliases.record(Merge { duplicate, kept })
+  }
+
+  aliases
+}
+
+// What a, b, c and d stand for.
+fn Aliases.meanings(self) -> Text { ["a", "b", "c", "d"].map(name => @resolve(name)).join("") }
+
+test "undoing a merge takes back the names that were merged into it, and no others" {
+  (name, meanings) = each(("a", "addd"), ("b", "bbdd"), ("c", "cccd"), ("d", "dddd"))
+  var aliases = chain()
+  aliases.undo(name)
+  expect aliases.meanings() == meanings
+}
+
+test "what was merged into a freed name passes to the name that it was merged into" {
+  var aliases = chain()
+  expect aliases.forget("b")
+  aliases.record(Merge { duplicate: "b", kept: "d" })
+  aliases.undo("b")
+  expect aliases.meanings() == "dbdd"
+  aliases.undo("c")
+  expect aliases.meanings() == "cbcd"
+}
+
+test "an earlier version's alias goes back with the name that it stood for" {
+  var aliases = Aliases { kept_for: Map.of_pairs([("a", "b"), ("d", "c")]) }
+  for _ in 0..2 {
+    aliases.record(Merge { duplicate: "b", kept: "c" })
+    aliases.undo("b")
+    expect aliases.meanings() == "bbcc"
+    expect aliases.history == [Alias { name: "a", merged_into: "b", can_undo: false }]
+  }
+}
