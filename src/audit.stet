@@ -14,8 +14,8 @@ pub fn check(store: Store) {
   space = store.pages.space()
   var seen = BitSet()
   mark_pages(edit seen, space.free)
-  for order in Order.all {
-    if store.tree(order) != Tree {} { _ = check_node(store.pages, edit seen, store.tree(order), 0) }
+  for top in store.trees[..] + store.originals[..] + [store.derived] {
+    if top != Tree {} { _ = check_node(store.pages, edit seen, top, 0) }
   }
 
   ensure(seen == BitSet().complement(Int(space.page_count)), "a page is neither used nor free")

@@ -5,6 +5,7 @@ import ./fact { Fact, Part, Pattern }
 import ./merging
 import ./names { Merge }
 import ./order { Plan }
+import ./origins
 import ./store { Store }
 import ./tree
 
@@ -25,12 +26,10 @@ pub fn add(edit store: Store, take facts: List<Fact>) -> Int {
     }
   }
 
+  to_come = merging.to_come(store)
+  origins.note_added(edit store, facts, to_come)
   for edit fact in facts { fact = store.aliases.resolve_fact(fact) }
-  if store.unfinished?.merge is some(merge) {
-    to_come = Set.of(merging.filed_under(store, merge.duplicate).map(fact => merge.apply(fact)))
-    facts.retain(fact => not to_come.has(fact))
-  }
-
+  if not to_come.is_empty() { facts.retain(fact => not to_come.has(fact)) }
   store.apply(:add, facts)
 }
 
@@ -61,6 +60,7 @@ pub fn remove(edit store: Store, fact: Fact) -> Bool {
     copies = stored_sources(store, merge, exactly)
   }
 
+  _ = origins.take_out(edit store, copies + [resolved])
   store.apply(:remove, copies) > 0
 }
 
@@ -77,7 +77,7 @@ pub fn held_among(store: Store, take names: List<Str>) -> Set<Text> {
 
   names.sort()
   for filed in store.trees {
-    held.extend(tree.first_parts_among(store.pages, filed, names))
+    for entry in tree.entries_among(store.pages, filed, names) { held.add(entry.key) }
   }
 
   held

@@ -1,8 +1,10 @@
 // Compares the engine with a plain set of facts, in which a merge happens all at once.
+import arrays
 import io
 import random
 import system { FakeDisk }
 import ./audit
+import ./node { Tree }
 import ./pager { Damage }
 import ./store { change, create, view }
 
@@ -19,7 +21,9 @@ const words: List<Text> = [
 
 data Model {
   facts: Set<[Int; 3]> = Set(),
-  meaning: [Int; 5] = [0, 1, 2, 3, 4],  // the word that each word stands for
+  meaning: [Int; 5] = [0, 1, 2, 3, 4],      // the word that each word stands for
+  given: Set<[Int; 3]> = Set(),             // the facts, in the words that they were given with
+  merged_into: [Int; 5] = [0, 1, 2, 3, 4],  // itself, for a word that isn't an alias
 }
 
 fn Model.meant(self, parts: [Int; 3]) -> [Int; 3] {
@@ -33,11 +37,24 @@ fn Model.allows_merge(self, duplicate: Int, target: Int) -> Bool {
 
 fn Model.merge(edit self, duplicate: Int, target: Int) {
   kept = @meaning[target]
+  @merged_into[duplicate] = kept
   for edit word in @meaning {
     if word == duplicate { word = kept }
   }
 
   @facts = Set.of(@facts.map(parts => @meant(parts)))
+}
+
+fn Model.unalias(edit self, freed: Int) {
+  heir = @merged_into[freed]
+  @given =
+    Set.of(@given.map(parts => arrays.map(parts, word => if word == freed { heir } else { word })))
+  for edit word in @merged_into {
+    if word == freed { word = heir }
+  }
+
+  @merged_into[freed] = freed
+  @meaning[freed] = freed
 }
 
 // The matches, sorted by the first rotation that begins with all of the known parts.
@@ -80,9 +97,25 @@ fn fact_of(parts: [Int; 3]) -> Fact { Fact(words[parts[0]], words[parts[1]], wor
 fn word_at(index: Int?) -> Text? { words[try index] }
 fn random_parts(edit rng: random.Rng) -> [Int; 3] { [rng.below(5), rng.below(5), rng.below(5)] }
 
+fn facts_in(store: Store, top: Tree) -> Set<Fact> {
+  var facts = Set<Fact>()
+  _ = tree.scan(store.pages, top, [], filing => {
+    facts.add(Fact(filing[0], filing[1], filing[2]))
+    :go_on
+  })
+
+  facts
+}
+
+fn given_facts(store: Store) -> Set<Fact> {
+  as_given = facts_in(store, store.tree(:spv)).difference(facts_in(store, store.derived))
+  as_given.union(facts_in(store, store.originals[0]))
+}
+
 // Looks up each combination of these parts.
 fn expect_same_answers(store: Store, model: Model, parts: [Int; 3]) {
   audit.check(store)
+  expect given_facts(store) == Set.of(model.given.map(fact_of))
   for mask in 0..8 {
     known: List<Int?> =
       List.filled_by(3, at => if ((mask >> at) & 1) == 1 { some(parts[at]) } else { none })
@@ -124,11 +157,13 @@ fn take_random_step(edit store: Store, edit model: Model, edit rng: random.Rng) 
       batch = List.filled_by(rng.below(30), _ => random_parts(edit rng))
       size_before = model.facts.size
       for added in batch { model.facts.add(model.meant(added)) }
+      model.given.extend(batch)
       expect add(edit store, batch.map(fact_of)) == model.facts.size - size_before
     }
     2 => {
       expect remove(edit store, fact_of(parts)) == model.facts.has(model.meant(parts))
       model.facts.swap_remove(model.meant(parts))
+      model.given = model.given.filter(given => model.meant(given) != model.meant(parts))
     }
     3 => try_unalias(edit store, edit model, parts[0])
     4 => try_merge(edit store, edit model, parts[0], parts[1])
@@ -159,7 +194,7 @@ fn try_unalias(edit store: Store, edit model: Model, word: Int) {
     expect merging.unalias(edit store, words[word]) fails merging.Refusal.busy(_)
   } else {
     expect merging.unalias(edit store, words[word]) == (model.meaning[word] != word)
-    model.meaning[word] = word
+    model.unalias(word)
   }
 }
 

@@ -4,6 +4,7 @@ import ./contents { Nodes }
 import ./fact { Fact }
 import ./names { Merge, Progress, mentions }
 import ./order { Order, Plan }
+import ./origins
 import ./store { Store }
 
 pub type Refusal = same_name | unknown_name(Text) | merged_before(Merge) | busy(Merge)
@@ -126,6 +127,7 @@ pub fn step(edit store: Store, merge: Merge, size: StepSize) -> Stage {
   :unfinished(before) = stage_of(store, merge) else return :done_before(merge)
 
   facts = filed_under(store, merge.duplicate, limit: size)
+  origins.note_merged(edit store, merge, facts)
   removed = store.apply(:remove, facts)
   moved = store.apply(:add, facts.map(fact => merge.apply(fact)))
 
@@ -148,7 +150,17 @@ pub fn step(edit store: Store, merge: Merge, size: StepSize) -> Stage {
 pub fn unalias(edit store: Store, name: Str) -> Bool {
   if store.unfinished?.merge is some(merge) and merge.duplicate == name { fail Refusal.busy(merge) }
 
+  if store.aliases.merged_into(name) is some(kept) {
+    origins.make_final(edit store, Merge { duplicate: name, kept })
+  }
+
   store.aliases.forget(name)
+}
+
+// The facts that the remaining steps of an unfinished merge will file.
+pub fn to_come(store: Store) -> Set<Fact> {
+  merge = store.unfinished?.merge else return Set()
+  Set.of(filed_under(store, merge.duplicate).map(fact => merge.apply(fact)))
 }
 
 // The stored facts that have `name` as any of their parts. Each part leads one of the orders.

@@ -119,6 +119,20 @@ pub fn Aliases.resolve_fact(self, fact: Fact) -> Fact {
   Fact(@resolve(fact.subject), @resolve(fact.property), @resolve(fact.value))
 }
 
+pub fn Aliases.are_in(self, fact: Fact) -> Bool {
+  @kept_for.has(fact.subject) or @kept_for.has(fact.property) or @kept_for.has(fact.value)
+}
+
+// These names and all that stand for them, sorted.
+pub fn Aliases.spellings(self, names: [Str]) -> List<Str> {
+  var spellings = Set.of(names)
+  for alias, kept in @kept_for {
+    if spellings.has(kept) { spellings.add(alias) }
+  }
+
+  spellings.into_list().sorted()
+}
+
 pub fn Aliases.resolve_pattern(self, pattern: Pattern) -> Pattern {
   claim every part: Part {
     match pattern.get(part) {
@@ -157,7 +171,10 @@ pub fn Aliases.record(edit self, merge: Merge) {
   @history.push(Alias { name: merge.duplicate, merged_into: merge.kept, can_undo: true })
 }
 
-pub fn Aliases.get(self, name: Str) -> Alias? { @history.first_where(alias => alias.name == name) }
+// Returns none if the name isn't an alias.
+pub fn Aliases.merged_into(self, name: Str) -> Text? {
+  @history.first_where(alias => alias.name == name)?.merged_into else @kept_for.get(name)
+}
 
 // The name, and all that were merged into it, directly or through others.
 pub fn Aliases.family(self, name: Str) -> Set<Text> {
@@ -189,10 +206,10 @@ pub fn Aliases.forget(edit self, name: Str) -> Bool {
     other == name or @kept_for.get(other) == (old @kept_for).get(other)
   }
 
-  if @get(name) is some(freed) {
+  if @merged_into(name) is some(heir) {
     @history.retain(alias => alias.name != name)
     for edit alias in @history {
-      if alias.merged_into == name { alias.merged_into = freed.merged_into }
+      if alias.merged_into == name { alias.merged_into = heir }
     }
   }
 

@@ -13,6 +13,8 @@ pub data Root {
   trees: [Tree; 3] = [Tree {}, Tree {}, Tree {}],  // one for each Order
   aliases: Aliases = Aliases(),
   unfinished: Progress? = none,
+  originals: [Tree; 3] = [Tree {}, Tree {}, Tree {}],  // origins.stet describes these two
+  derived: Tree = Tree {},
 }
 
 Root is Bytes { is_saved = true }

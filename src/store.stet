@@ -19,7 +19,9 @@ pub type Store {
   pub readonly pages: Pager,
   pub readonly trees: [Tree; 3],
   pub aliases: Aliases,
-  pub unfinished: Progress?,  // a merge that has facts left to refile
+  pub unfinished: Progress?,          // a merge that has facts left to refile
+  pub readonly originals: [Tree; 3],  // origins.stet describes these two
+  pub readonly derived: Tree,         // in the order spv
 }
 
 pub spec fn Store.has(self, nodes: Nodes, fact: Fact) -> Bool { nodes.have_in(@trees, :spv, fact) }
@@ -95,6 +97,8 @@ fn Store.new(take file: io.File, take saved: Root) -> Store {
     trees: saved.trees,
     aliases: saved.aliases,
     unfinished: saved.unfinished,
+    originals: saved.originals,
+    derived: saved.derived,
   }
 }
 
@@ -152,6 +156,8 @@ fn Store.commit(self, folder: Folder) {
       and saving.space == @pages.space()
       and saving.aliases == @aliases
       and saving.unfinished == @unfinished
+      and saving.originals == @originals
+      and saving.derived == @derived
   }
 
   changed = Root {
@@ -160,6 +166,8 @@ fn Store.commit(self, folder: Folder) {
     trees: @trees,
     aliases: @aliases,
     unfinished: @unfinished,
+    originals: @originals,
+    derived: @derived,
   }
 
   @pages.sync()
@@ -235,6 +243,18 @@ pub fn Store.apply(edit self, action: Action, facts: [Fact]) -> Int {
   ]
 
   (@tree(:spv).count - count_before).abs()
+}
+
+pub fn Store.edit_originals(edit self, action: Action, facts: [Fact]) {
+  @originals = [
+    apply_in(edit @pages, @originals[0], :spv, action, facts),
+    apply_in(edit @pages, @originals[1], :pvs, action, facts),
+    apply_in(edit @pages, @originals[2], :vsp, action, facts),
+  ]
+}
+
+pub fn Store.edit_derived(edit self, action: Action, facts: [Fact]) {
+  @derived = apply_in(edit @pages, @derived, :spv, action, facts)
 }
 
 fn apply_in(edit pages: Pager, before: Tree, order: Order, action: Action, facts: [Fact]) -> Tree {

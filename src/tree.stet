@@ -1,6 +1,6 @@
 // Reads a nested tree. node.stet describes its shape.
 import ./contents { Nodes, comes_before, total, under }
-import ./node { Node, Tree }
+import ./node { Entry, Node, Tree }
 import ./order { Filing }
 import ./pager { Pager }
 
@@ -50,18 +50,19 @@ fn below_part(pages: Pager, tree: Tree, part: Str) -> Tree {
   if entry.key == part { entry.below } else { Tree {} }
 }
 
-// Those of the sorted `names` that begin a filing. However many there are, no node is read twice.
-pub fn first_parts_among(pages: Pager, tree: Tree, names: [Str]) -> List<Text> {
+// The entries for those of the sorted `names` that come next in a filing. However many there are,
+// no node is read twice.
+pub fn entries_among(pages: Pager, tree: Tree, names: [Str]) -> List<Entry> {
   if names.is_empty() { return [] }
 
   current = load(pages, tree)
-  var found = List<Text>(), end = names.size
+  var found = List<Entry>(), end = names.size
   for entry in reverse current.entries {
     start = names[..end].partition_point(name => name < entry.key)
     if current.height > 0 {
-      found.append(first_parts_among(pages, entry.below, names[start..end]))
+      found.append(entries_among(pages, entry.below, names[start..end]))
     } else if start < end and names[start] == entry.key {
-      found.push(entry.key)
+      found.push(entry)
     }
 
     end = start

@@ -1,0 +1,95 @@
+// The names that each fact was given with, which are kept so that a merge can be undone.
+//
+// Most facts are filed just as they were given, and nothing more is kept of them. For the others,
+// a store has two more sets of facts, which no lookup reads:
+// - its originals, which were given, but are filed under other names or not yet;
+// - its derived facts, which are filed only because an original became them.
+//
+// So the facts that were given, and not removed, are the originals and the filed facts that aren't
+// derived.
+import ./fact { Fact, Part }
+import ./names { Aliases, Merge }
+import ./node { Tree }
+import ./order { Order }
+import ./store { Store }
+import ./tree { entries_among }
+
+// Notes that `facts` were given, before they're filed. A merge's steps will file those `to_come`.
+pub fn note_added(edit store: Store, facts: [Fact], to_come: Set<Fact>) {
+  if store.aliases.kept_for.is_empty() { return }
+
+  originals = facts.filter(fact => store.aliases.are_in(fact) or to_come.has(fact))
+  keep(edit store, originals, originals.map(fact => store.aliases.resolve_fact(fact)))
+  store.edit_derived(:remove, facts)
+}
+
+// Notes where these filed facts came from, before a merge's step refiles them.
+pub fn note_merged(edit store: Store, merge: Merge, facts: [Fact]) {
+  originals = missing_from(store, store.derived, facts)
+  store.edit_derived(:remove, facts)
+  keep(edit store, originals, facts.map(fact => merge.apply(fact)))
+}
+
+fn keep(edit store: Store, originals: [Fact], to_file: [Fact]) {
+  store.edit_originals(:add, originals)
+  store.edit_derived(:add, missing_from(store, store.tree(:spv), to_file))
+}
+
+// Forgets where these facts came from, as they're taken out, and returns their originals. During a
+// merge, `facts` has to list each one both as it shows and as it's filed.
+pub fn take_out(edit store: Store, facts: [Fact]) -> List<Fact> {
+  originals = sources_in(store, store.originals[0], store.aliases, facts)
+  store.edit_originals(:remove, originals)
+  store.edit_derived(:remove, facts)
+  originals
+}
+
+// From now on, what was given under the duplicate counts as given under the other name.
+pub fn make_final(edit store: Store, merge: Merge) {
+  before = originals_under(store, [merge.duplicate])
+  after = before.map(fact => merge.apply(fact))
+  store.edit_originals(:remove, before)
+  store.edit_originals(:add, missing_from(store, store.tree(:spv), after))
+  store.edit_derived(:remove, after)
+}
+
+// The originals that have one of `names` as any of their parts.
+pub fn originals_under(store: Store, names: [Text]) -> List<Fact> {
+  var facts = Set<Fact>()
+  for order in Order.all {
+    for name in names {
+      _ = tree.scan(store.pages, store.originals[Int(order)], [name], filing => {
+        facts.put(order.fact(filing))
+        :go_on
+      })
+    }
+  }
+
+  facts.into_list()
+}
+
+// Those of `facts` that aren't in a tree of the order spv.
+pub fn missing_from(store: Store, top: Tree, facts: [Fact]) -> List<Fact> {
+  found = Set.of(sources_in(store, top, Aliases(), facts))
+  facts.filter(fact => not found.has(fact))
+}
+
+// The facts in a tree of the order spv that `aliases` turn into one of `facts`. No node is read
+// twice, or at all unless it lies under the names that are sought.
+fn sources_in(store: Store, top: Tree, aliases: Aliases, facts: [Fact]) -> List<Fact> {
+  if facts.is_empty() or top.count == 0 { return [] }
+
+  spellings = Part.all.map(part => aliases.spellings(facts.map(fact => fact.get(part))))
+  sought = Set.of(facts)
+  var found = List<Fact>()
+  for subject in entries_among(store.pages, top, spellings[0]) {
+    for property in entries_among(store.pages, subject.below, spellings[1]) {
+      for value in entries_among(store.pages, property.below, spellings[2]) {
+        fact = Fact(subject.key, property.key, value.key)
+        if sought.has(aliases.resolve_fact(fact)) { found.push(fact) }
+      }
+    }
+  }
+
+  found
+}
