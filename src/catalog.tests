@@ -1,5 +1,6 @@
 // Compares the engine with a plain set of facts, in which a merge happens all at once.
 import arrays
+import bytes
 import io
 import random
 import system { FakeDisk }
@@ -7,6 +8,7 @@ import ./audit
 import ./node { Tree }
 import ./pager { Damage }
 import ./store { change, create, view }
+import ./unmerging { Unmerged }
 
 with Fs, Disk, FileInfo, FileControl = FakeDisk.new()
 
@@ -43,6 +45,24 @@ fn Model.merge(edit self, duplicate: Int, target: Int) {
   }
 
   @facts = Set.of(@facts.map(parts => @meant(parts)))
+}
+
+fn Model.unmerge(edit self, alias: Int) -> Unmerged {
+  kept = words[@meaning[alias]]
+  before = @facts
+  @merged_into[alias] = alias
+  for word in 0..words.size {
+    var meant = word
+    while @merged_into[meant] != meant { meant = @merged_into[meant] }
+    @meaning[word] = meant
+  }
+
+  @facts = Set.of(@given.map(parts => @meant(parts)))
+  Unmerged {
+    kept,
+    restored: @facts.difference(before).size,
+    withdrawn: before.difference(@facts).size,
+  }
 }
 
 fn Model.unalias(edit self, freed: Int) {
@@ -152,27 +172,32 @@ fn expect_same_answers(store: Store, model: Model, parts: [Int; 3]) {
 
 fn take_random_step(edit store: Store, edit model: Model, edit rng: random.Rng) {
   parts = random_parts(edit rng)
-  match rng.below(7) {
-    0 | 1 => {
-      batch = List.filled_by(rng.below(30), _ => random_parts(edit rng))
-      size_before = model.facts.size
-      for added in batch { model.facts.add(model.meant(added)) }
-      model.given.extend(batch)
-      expect add(edit store, batch.map(fact_of)) == model.facts.size - size_before
-    }
-    2 => {
-      expect remove(edit store, fact_of(parts)) == model.facts.has(model.meant(parts))
-      model.facts.swap_remove(model.meant(parts))
-      model.given = model.given.filter(given => model.meant(given) != model.meant(parts))
-    }
+  match rng.below(9) {
+    0 | 1 =>
+      try_add(edit store, edit model, List.filled_by(rng.below(30), _ => random_parts(edit rng)))
+    2 => try_remove(edit store, edit model, parts)
     3 => try_unalias(edit store, edit model, parts[0])
-    4 => try_merge(edit store, edit model, parts[0], parts[1])
+    4 | 5 => try_merge(edit store, edit model, parts[0], parts[1])
+    6 => try_unmerge(edit store, edit model, parts[0])
     else => if store.unfinished is some(progress) {
       _ = merging.step(edit store, progress.merge, 1 + rng.below(15))
     } else {
       try_merge(edit store, edit model, parts[0], parts[1])
     }
   }
+}
+
+fn try_add(edit store: Store, edit model: Model, batch: [[Int; 3]]) {
+  size_before = model.facts.size
+  for added in batch { model.facts.add(model.meant(added)) }
+  model.given.extend(batch)
+  expect add(edit store, batch.map(fact_of)) == model.facts.size - size_before
+}
+
+fn try_remove(edit store: Store, edit model: Model, parts: [Int; 3]) {
+  expect remove(edit store, fact_of(parts)) == model.facts.has(model.meant(parts))
+  model.facts.swap_remove(model.meant(parts))
+  model.given = model.given.filter(given => model.meant(given) != model.meant(parts))
 }
 
 fn try_merge(edit store: Store, edit model: Model, duplicate: Int, target: Int) {
@@ -189,6 +214,17 @@ fn try_merge(edit store: Store, edit model: Model, duplicate: Int, target: Int) 
   }
 }
 
+fn try_unmerge(edit store: Store, edit model: Model, word: Int) {
+  if model.meaning[word] == word {
+    expect unmerging.unmerge(edit store, words[word]) is none
+  } else if store.unfinished?.merge.duplicate is some(other) and other != words[word] {
+    expect unmerging.unmerge(edit store, words[word]) fails merging.Refusal.busy(_)
+  } else {
+    expect unmerging.unmerge(edit store, words[word]) == model.unmerge(word)
+    expect store.unfinished is none
+  }
+}
+
 fn try_unalias(edit store: Store, edit model: Model, word: Int) {
   if store.unfinished?.merge.duplicate == words[word] {
     expect merging.unalias(edit store, words[word]) fails merging.Refusal.busy(_)
@@ -201,10 +237,70 @@ fn try_unalias(edit store: Store, edit model: Model, word: Int) {
 test "every lookup agrees with the model, before, during and after merges" (seed: u64) {
   var rng = random.new(seed), model = Model {}
   create("db", page_size: 64)
-  for _ in 0..25 {
+  for _ in 0..33 {
     change("db", (edit store) => take_random_step(edit store, edit model, edit rng))
     view("db", store => expect_same_answers(store, model, random_parts(edit rng)))
   }
+}
+
+// Facts are few here, so that most are given in only one way, and merges pile up in chains.
+test "merges are undone or made final in any order, among adds and removes" (seed: u64) {
+  set_time_limit(120s)
+  var rng = random.new(seed), model = Model {}
+  create("db", page_size: 256)
+  change(
+    "db",
+    (edit store) => for _ in 0..3 {
+      for round in 0..12 {
+        try_add(edit store, edit model, List.filled_by(2, _ => random_parts(edit rng)))
+        try_remove(edit store, edit model, random_parts(edit rng))
+        if store.unfinished is some(progress) {
+          _ = merging.step(edit store, progress.merge, [2, 99, 99][rng.below(3)])
+        }
+
+        word = rng.below(5)
+        if round < 7 {
+          try_merge(edit store, edit model, model.meaning[word], rng.below(5))
+        } else if rng.below(4) == 0 {
+          try_unalias(edit store, edit model, word)
+        } else {
+          try_unmerge(edit store, edit model, word)
+        }
+
+        expect_same_answers(store, model, random_parts(edit rng))
+      }
+    },
+  )
+}
+
+// All that a store holds.
+fn contents_of(store: Store) -> (List<Set<Fact>>, List<u8>) {
+  trees = [store.tree(:spv), store.originals[0], store.derived]
+  (trees.map(top => facts_in(store, top)), bytes.encode(store.aliases))
+}
+
+test "a merge and its unmerge leave no trace, however far the merge got" (seed: u64) {
+  var rng = random.new(seed), model = Model {}
+  create("db", page_size: 64)
+  change("db", (edit store) => {
+    try_add(edit store, edit model, List.filled_by(25, _ => random_parts(edit rng)))
+    for _ in 0..4 {
+      (duplicate, kept) = (model.meaning[rng.below(5)], model.meaning[rng.below(5)])
+      if not model.allows_merge(duplicate, kept) { continue }
+
+      merge = Merge { duplicate: words[duplicate], kept: words[kept] }
+      before = contents_of(store)
+      for refiled in [0, 1 + rng.below(10), 99] {
+        try_merge(edit store, edit model, duplicate, kept)
+        if refiled > 0 { _ = merging.step(edit store, merge, refiled) }
+        try_unmerge(edit store, edit model, duplicate)
+        expect contents_of(store) == before
+      }
+
+      try_merge(edit store, edit model, duplicate, kept)
+      expect merging.step(edit store, merge, 99) is :finished(_)
+    }
+  })
 }
 
 // 40 buildings with 25 doors each, in small pages so that each order has many.

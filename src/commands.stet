@@ -10,6 +10,7 @@ import ./merging { Stage, StepSize }
 import ./names { Merge, Progress }
 import ./order
 import ./store { Store, change, create, view }
+import ./unmerging
 
 pub fn init(folder: Path) -> Text {
   create(folder)
@@ -134,11 +135,22 @@ pub fn merges(folder: Path) -> Text {
   })
 }
 
+pub fn unmerge(folder: Path, given: GivenName) -> Text {
+  change(folder, (edit store) => {
+    name = given.settle(store)
+    done = unmerging.unmerge(edit store, name) else return not_an_alias(name)
+    counts = "{done.restored} restored, {done.withdrawn} withdrawn"
+    "unmerged \"{name}\" from \"{done.kept}\": {counts}\n"
+  })
+}
+
+fn not_an_alias(name: Str) -> Text { "\"{name}\" isn't an alias\n" }
+
 pub fn unalias(folder: Path, given: GivenName) -> Text {
   change(folder, (edit store) => {
     name = given.settle(store)
     was_alias = merging.unalias(edit store, name)
-    if was_alias { "\"{name}\" is free to use again\n" } else { "\"{name}\" isn't an alias\n" }
+    if was_alias { "\"{name}\" is free to use again\n" } else { not_an_alias(name) }
   })
 }
 

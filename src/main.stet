@@ -67,7 +67,8 @@ type Command =
   | merge(duplicate: Text, kept: Text, Pace)  // replace one name with another everywhere
   | resume(Pace)  // go on with an unfinished merge
   | merges  // list the merged names, and any unfinished merge
-  | unalias(name: Text)  // free a merged name to be used again
+  | unmerge(name: Text)  // undo the merge that made a name an alias
+  | unalias(name: Text)  // free a merged name to be used again, and make its merge final
   | check  // read the whole store, and compare its three orders
 
 Command is cli.Cli { import_file as "import" }
@@ -109,6 +110,7 @@ fn run(folder: Path, command: Command) -> Text {
       commands.merge(folder, GivenName(duplicate), GivenName(kept), pace)
     :resume(pace) => commands.resume(folder, pace)
     :merges => commands.merges(folder)
+    :unmerge(name) => commands.unmerge(folder, GivenName(name))
     :unalias(name) => commands.unalias(folder, GivenName(name))
     :check => commands.check(folder)
   }

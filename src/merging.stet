@@ -7,7 +7,12 @@ import ./order { Order, Plan }
 import ./origins
 import ./store { Store }
 
-pub type Refusal = same_name | unknown_name(Text) | merged_before(Merge) | busy(Merge)
+pub type Refusal =
+  | same_name
+  | unknown_name(Text)
+  | merged_before(Merge)
+  | busy(Merge)
+  | earlier_version(Text)
 
 pub fn Refusal.message(self) -> Text {
   match self {
@@ -15,6 +20,8 @@ pub fn Refusal.message(self) -> Text {
     :unknown_name(name) => "no fact has the name \"{name}\""
     :merged_before(merge) => "there has already been a merge of {merge}"
     :busy(merge) => "the merge of {merge} is unfinished: resume it first"
+    :earlier_version(name) =>
+      "an earlier version began the merge of \"{name}\", so it can't be undone"
   }
 }
 
@@ -85,7 +92,8 @@ spec fn was_made_by(merge: Merge, fact: Fact) -> Bool {
   }
 }
 
-// Refiles up to `size` facts. Another run may have finished the merge since this one's last step.
+// Refiles up to `size` facts. Another run may have finished or undone the merge since the last
+// step.
 pub fn step(edit store: Store, merge: Merge, size: StepSize) -> Stage {
   claim identical(store.aliases, old store.aliases)
   claim if succeeds {

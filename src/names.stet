@@ -176,6 +176,10 @@ pub fn Aliases.merged_into(self, name: Str) -> Text? {
   @history.first_where(alias => alias.name == name)?.merged_into else @kept_for.get(name)
 }
 
+pub fn Aliases.can_undo(self, name: Str) -> Bool {
+  @history.any(alias => alias.name == name and alias.can_undo)
+}
+
 // The name, and all that were merged into it, directly or through others.
 pub fn Aliases.family(self, name: Str) -> Set<Text> {
   var family = Set<Text>()

@@ -68,9 +68,13 @@ pub fn originals_under(store: Store, names: [Text]) -> List<Fact> {
   facts.into_list()
 }
 
-// Those of `facts` that aren't in a tree of the order spv.
+// Those of `facts` that are in a tree of the order spv.
+pub fn found_in(store: Store, top: Tree, facts: [Fact]) -> List<Fact> {
+  sources_in(store, top, Aliases(), facts)
+}
+
 pub fn missing_from(store: Store, top: Tree, facts: [Fact]) -> List<Fact> {
-  found = Set.of(sources_in(store, top, Aliases(), facts))
+  found = Set.of(found_in(store, top, facts))
   facts.filter(fact => not found.has(fact))
 }
 
