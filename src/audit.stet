@@ -1,8 +1,12 @@
 // Reads the whole store, and fails with the first damage that it finds.
 import bitset { BitSet }
+import io
 import xxh
+import ./fact { Fact }
+import ./merging
 import ./node { Node, Tree }
-import ./order { Order, Plan }
+import ./order { Order }
+import ./origins
 import ./pager { Damage, Pager }
 import ./space { PageNumber }
 import ./store { Store }
@@ -20,8 +24,50 @@ pub fn check(store: Store) {
 
   ensure(seen == BitSet().complement(Int(space.page_count)), "a page is neither used nor free")
 
-  prints = Order.all.map(order => fingerprint(store, order))
-  ensure(prints.all(print => print == prints[0]), "the three orders have different facts")
+  ensure(have_same_facts(store.pages, store.trees), "the three orders have different facts")
+  check_origins(store)
+}
+
+fn check_origins(store: Store) {
+  ensure(store.aliases.match_their_history(), "the aliases don't match the record of merges")
+  ensure(have_same_facts(store.pages, store.originals), "the three orders have different originals")
+
+  to_come = merging.to_come(store)
+  in_batches(store.pages, store.originals[0], originals => {
+    shown = originals.map(fact => store.aliases.resolve_fact(fact))
+    ensure(has_all(store, to_come, shown), "an original is kept for a fact that's gone")
+  })
+
+  in_batches(store.pages, store.derived, derived => {
+    ensure(has_all(store, to_come, derived), "a fact that's gone is marked as merged")
+    shown = store.aliases.resolve_all(derived)
+    explained = store.aliases.resolve_all(origins.originals_of(store, shown.keys()))
+    ensure(explained == shown, "a merged fact has no original")
+  })
+}
+
+fn has_all(store: Store, to_come: Set<Fact>, facts: [Fact]) -> Bool {
+  origins.missing_from(store, store.tree(:spv), facts).all(fact => to_come.has(fact))
+}
+
+// Enough for neighbors to share their reads, in little memory.
+const batch_size = 10_000
+
+// Visits the facts in a tree of the order spv, some whole subjects at a time.
+fn in_batches(pages: Pager, subtree: Tree, visit: fn([Fact]) fails io.Error | Damage) {
+  current = load(pages, subtree)
+  if current.height > 0 and subtree.count > batch_size {
+    for entry in current.entries { in_batches(pages, entry.below, visit) }
+    return
+  }
+
+  var batch = List<Fact>()
+  _ = tree.scan(pages, subtree, [], filing => {
+    batch.push(Order.spv.fact(filing))
+    :go_on
+  })
+
+  visit(batch)
 }
 
 fn ensure(holds: Bool, problem: Str) {
@@ -59,10 +105,16 @@ fn check_node(pages: Pager, edit seen: BitSet, subtree: Tree, depth: Int) -> Spa
   Span { height, first_key: entries[0].key, last_key }
 }
 
+fn have_same_facts(pages: Pager, trees: [Tree; 3]) -> Bool {
+  prints = Order.all.map(order => fingerprint(pages, trees[Int(order)], order))
+  prints.all(print => print == prints[0])
+}
+
 // A sum of the facts' hashes doesn't depend on their order, and needs no room to sort them.
-fn fingerprint(store: Store, order: Order) -> u64 {
+fn fingerprint(pages: Pager, top: Tree, order: Order) -> u64 {
   var sum: u64 = 0
-  store.scan(Plan { order }, fact => {
+  _ = tree.scan(pages, top, [], filing => {
+    fact = order.fact(filing)
     sum = sum +% xxh.xxh64("{fact.subject}\t{fact.property}\t{fact.value}")
     :go_on
   })

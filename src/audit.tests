@@ -1,10 +1,11 @@
 // These stores have good checksums and bad contents, as a bug in the engine would leave them.
 import io
 import system { FakeDisk }
+import ./names { Merge }
 import ./node { Entry }
 import ./root { Root }
 import ./space { Space }
-import ./store { view }
+import ./store { change, create, view }
 
 with Fs, Disk, FileInfo, FileControl = FakeDisk.new()
 
@@ -67,4 +68,54 @@ test "a page that is both used and free is found" {
   })
 
   expect problem == "a page is used twice"
+}
+
+// The fact (a, p, v) now shows as (b, p, v), beside (b, p, w).
+fn create_merged_store() {
+  create("db")
+  change("db", (edit store) => {
+    _ = store.apply(:add, [Fact("a", "p", "v"), Fact("b", "p", "w")])
+    _ = merging.begin(edit store, "a", "b")
+    _ = merging.step(edit store, Merge { duplicate: "a", kept: "b" }, 1)
+    expect problem_of(store) is none
+  })
+}
+
+table Slip       | problem: Str {
+  lost_original  | "a merged fact has no original"
+  wrong_mark     | "a merged fact has no original"
+  stale_original | "an original is kept for a fact that's gone"
+  stale_mark     | "a fact that's gone is marked as merged"
+}
+
+test "origins that don't fit the facts are found" {
+  create_merged_store()
+  slip = each(Slip.all)
+  change("db", (edit store) => match slip {
+    :lost_original => store.edit_originals(:remove, [Fact("a", "p", "v")])
+    :wrong_mark => store.edit_derived(:add, [Fact("b", "p", "w")])
+    :stale_original => store.edit_originals(:add, [Fact("a", "p", "x")])
+    :stale_mark => store.edit_derived(:add, [Fact("a", "p", "v")])
+  })
+
+  expect view("db", problem_of) == slip.problem
+}
+
+test "originals that differ between their orders are found" {
+  create_merged_store()
+  var saved = root.decode(io.read("db/facts.root"))
+  saved.originals[each(0..3)] = tree_of([entry_for("xyz")])
+  io.save("db/facts.root", saved.encode())
+  expect view("db", problem_of) == "the three orders have different originals"
+}
+
+test "batches leave out no fact" {
+  create("db")
+  facts = List.filled_by(batch_size + 1, i => Fact(i.zero_pad(5), "p", "v"))
+  change("db", (edit store) => {
+    store.edit_derived(:add, facts)
+    var batches = List<List<Fact>>()
+    in_batches(store.pages, store.derived, batch => batches.push(batch))
+    expect batches.size > 1 and batches.flatten() == facts
+  })
 }

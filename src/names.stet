@@ -119,6 +119,12 @@ pub fn Aliases.resolve_fact(self, fact: Fact) -> Fact {
   Fact(@resolve(fact.subject), @resolve(fact.property), @resolve(fact.value))
 }
 
+pub fn Aliases.resolve_all(self, facts: [Fact]) -> Set<Fact> {
+  var resolved = Set<Fact>()
+  for fact in facts { resolved.put(@resolve_fact(fact)) }
+  resolved
+}
+
 pub fn Aliases.are_in(self, fact: Fact) -> Bool {
   @kept_for.has(fact.subject) or @kept_for.has(fact.property) or @kept_for.has(fact.value)
 }
@@ -169,6 +175,18 @@ pub fn Aliases.record(edit self, merge: Merge) {
   for _, edit kept in @kept_for { kept = merge.rename(kept) }
   @kept_for[merge.duplicate] = merge.kept
   @history.push(Alias { name: merge.duplicate, merged_into: merge.kept, can_undo: true })
+}
+
+// Whether each recorded merge leads, through later ones, to what its name stands for.
+pub fn Aliases.match_their_history(self) -> Bool {
+  var later = Map<Text, Text>()
+  for alias in reverse @history {
+    kept = later.get(alias.merged_into) else alias.merged_into
+    if later.has(alias.name) or @kept_for.get(alias.name) != kept { return false }
+    later[alias.name] = kept
+  }
+
+  true
 }
 
 // Returns none if the name isn't an alias.

@@ -64,3 +64,11 @@ test "an earlier version's alias goes back with the name that it stood for" {
     expect aliases.history == [Alias { name: "a", merged_into: "b", can_undo: false }]
   }
 }
+
+test "a history that's out of order, or has a merge too few or too many, doesn't match" {
+  aliases = chain()
+  expect aliases.match_their_history()
+  merges = aliases.history
+  history = each(merges.reversed(), copy merges[..2], merges[..1] + merges)
+  expect not Aliases { ..aliases, history }.match_their_history()
+}

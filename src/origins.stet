@@ -38,7 +38,7 @@ fn keep(edit store: Store, originals: [Fact], to_file: [Fact]) {
 // Forgets where these facts came from, as they're taken out, and returns their originals. During a
 // merge, `facts` has to list each one both as it shows and as it's filed.
 pub fn take_out(edit store: Store, facts: [Fact]) -> List<Fact> {
-  originals = sources_in(store, store.originals[0], store.aliases, facts)
+  originals = originals_of(store, facts)
   store.edit_originals(:remove, originals)
   store.edit_derived(:remove, facts)
   originals
@@ -51,6 +51,10 @@ pub fn make_final(edit store: Store, merge: Merge) {
   store.edit_originals(:remove, before)
   store.edit_originals(:add, missing_from(store, store.tree(:spv), after))
   store.edit_derived(:remove, after)
+}
+
+pub fn originals_of(store: Store, shown: [Fact]) -> List<Fact> {
+  sources_in(store, store.originals[0], store.aliases, shown)
 }
 
 // The originals that have one of `names` as any of their parts.

@@ -17,20 +17,14 @@ pub fn unmerge(edit store: Store, name: Str) -> Unmerged? {
 
   unmoved = merging.filed_under(store, name)
   moved = origins.originals_under(store, store.aliases.family(name).into_list())
-  before = as_shown(store, moved + unmoved)
+  before = store.aliases.resolve_all(moved + unmoved)
   given = take_out(edit store, before.keys() + unmoved)
 
   store.aliases.undo(name)
   store.unfinished = none
-  unchanged = as_shown(store, given).count(fact => before.has(fact))
+  unchanged = store.aliases.resolve_all(given).count(fact => before.has(fact))
   added = catalog.add(edit store, given)
   Unmerged { kept, restored: added - unchanged, withdrawn: before.size - unchanged }
-}
-
-fn as_shown(store: Store, facts: [Fact]) -> Set<Fact> {
-  var shown = Set<Fact>()
-  for fact in facts { shown.put(store.aliases.resolve_fact(fact)) }
-  shown
 }
 
 // Removes the facts, and returns each of them in every way that it was given.
