@@ -362,6 +362,38 @@ test "a count doesn't read the facts that it counts" {
   expect pages_read_by(store => { _ = count(store, pattern) }) <= 2
 }
 
+fn pages_read_to(work: fn(edit Store) fails io.Error | Damage | merging.Refusal) -> Int {
+  change("db", (edit store) => {
+    before = Disk.read_at.calls.size
+    work(edit store)
+    Disk.read_at.calls.size - before
+  })
+}
+
+test "a small change or lookup reads few pages, however many facts have been merged" {
+  create("db", page_size: 256)
+  change("db", (edit store) => {
+    _ = add(edit store, List.filled_by(3000, i => Fact("school {i}", "ramp", "ndiyo")))
+    _ = add(edit store, [Fact("school 7", "ramp", "yes"), Fact("school 2000", "ramp", "yess")])
+    for duplicate in ["ndiyo", "yess"] {
+      _ = merging.begin(edit store, duplicate, "yes")
+      _ = merging.step(edit store, Merge { duplicate, kept: "yes" }, 3000)
+    }
+  })
+
+  fact = Fact("school 1500", "lift", "ndiyo")
+  path = 5  // the most pages on the way to one fact, in one of the store's seven trees
+  expect pages_read_by(store => { _ = count(store, Pattern { value: "ndiyo" }) }) <= path
+  expect pages_read_by(store => find(store, Pattern { subject: "school 9" }, _ => {})) <= path
+  expect pages_read_to((edit store) => { _ = add(edit store, [fact]) }) <= 7 * path
+  expect pages_read_to((edit store) => { _ = remove(edit store, fact) }) <= 7 * path
+
+  // An unmerge finds a fact, removes it and adds it.
+  expect pages_read_to((edit store) => { _ = unmerging.unmerge(edit store, "yess") })
+    <= 3 * 7 * path
+  expect pages_read_to((edit store) => { _ = unmerging.unmerge(edit store, "ndiyo") }) > 1000
+}
+
 test "looking for names reads only the pages that lead to them, and each of those once" {
   create_large_store()
   names = List.filled_by(2000, i => ["building {i / 3}", "door {i / 3}", "{i / 3} steps"][i % 3])

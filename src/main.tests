@@ -518,6 +518,41 @@ test "an unfinished merge is undone, leaves nothing to resume, and can be made a
   })
 }
 
+test "whatever fails, an unmerge is whole or not at all" with scenarios {
+  set_time_limit(120s)
+  with_store(() => {
+    expect run_command("db import -", input: large_survey()).exit_code == 0
+    _ = facts("merge yes no --step-size 100 --steps {each(1, 2)}")
+    check_all_or_nothing("db unmerge yes", reads: ["db find", "db merges", "db check"])
+  })
+}
+
+test "an unmerge and another command at once act as if one ran after the other" with scenarios {
+  set_time_limit(120s)
+  with_duplicate(() => {
+    _ = facts("merge libary library")
+    other = each(
+      "add libary lift no",
+      "remove library ramp yes",
+      "unmerge libary",
+      "unalias libary",
+      "find",
+    )
+    check_concurrent("db unmerge libary", "db {other}", reads: ["db find", "db merges", "db check"])
+  })
+}
+
+test "a running merge stops when it's undone" with scenarios {
+  with_store(() => {
+    expect run_command("db import -", input: large_survey()).exit_code == 0
+    before = state_of("db")
+    merge = launch("merge yes no --step-size 1")
+    expect facts("unmerge yes") == "unmerged \"yes\" from \"no\": 152 restored, 152 withdrawn\n"
+    expect output_of(merge) == "nothing is left to merge from \"yes\" into \"no\"\n"
+    expect state_of("db") == before
+  })
+}
+
 test "an unmerge is refused while another merge is unfinished" with scenarios {
   with_duplicate(() => {
     for merge in ["libary library", "clinic market --steps 0"] { _ = facts("merge {merge}") }

@@ -1,5 +1,5 @@
 #!/usr/bin/env python3
-"""Kills the built program again and again during a large merge, and compares it with a set."""
+"""Kills the built program again and again in a large merge and its unmerge, and compares it with a set."""
 import os
 import random
 import subprocess
@@ -51,3 +51,11 @@ for _ in range(15):
 facts("resume")
 assert facts("merges") == '"ndiyo" is now "yes"\n'
 assert checked_facts() == merged
+
+for _ in range(8):
+    kill_after(rng.uniform(0, 0.35), "unmerge", "ndiyo")
+    assert checked_facts() == (merged if facts("merges") else imported)
+
+facts("unmerge", "ndiyo")
+assert facts("merges") == ""
+assert checked_facts() == imported
