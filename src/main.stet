@@ -47,7 +47,11 @@ claim before io.Folder.save(_, _, bytes, _, _) inside store.create, store.change
 }
 
 // No command carries on after a batch has failed partway.
-claim before store.Store.commit(_, _) inside store.change { store.Store.apply never failed }
+claim before store.Store.commit(_, _) inside store.change {
+  store.Store.apply never failed
+    and store.Store.edit_originals never failed
+    and store.Store.edit_derived never failed
+}
 
 // Keeps facts about buildings in the folder STORE. A fact has a subject, a property and a value.
 data Options { folder: cli.File, command: Command }

@@ -156,6 +156,11 @@ pub fn step(edit store: Store, merge: Merge, size: StepSize) -> Stage {
 
 // Frees a merged name for another place, and returns whether it was an alias. No facts move back.
 pub fn unalias(edit store: Store, name: Str) -> Bool {
+  claim store.trees == old store.trees
+  claim if succeeds {
+    Store.edit_originals never failed and Store.edit_derived never failed
+  }
+
   if store.unfinished?.merge is some(merge) and merge.duplicate == name { fail Refusal.busy(merge) }
 
   if store.aliases.merged_into(name) is some(kept) {

@@ -1,4 +1,6 @@
 // What merging two names means, apart from how the facts are stored.
+part proofs/merges
+
 import bytes { Bytes }
 import ./fact { Fact, Part, Pattern }
 
@@ -165,16 +167,43 @@ pub fn Aliases.record(edit self, merge: Merge) {
     @leads(name, if before == merge.duplicate { merge.kept } else { before })
   }
 
-  recorded = @family(merge.duplicate)
-  for name, kept in @kept_for {
-    if kept == merge.duplicate and not recorded.has(name) {
-      @history.push(Alias { name, merged_into: kept, can_undo: false })
+  // The history leads just those names to the duplicate, so they're the ones that `undo` takes
+  // back.
+  claim if (old self).agree_with(old @history) {
+    every name: Text {
+      went_into(@history, name, merge.duplicate) == (old self).leads(name, merge.duplicate)
     }
   }
 
+  @complete_history(merge.duplicate)
+  entry = Alias { name: merge.duplicate, merged_into: merge.kept, can_undo: true }
+  proof own_merge_adds_no_family(@history, entry)
   for _, edit kept in @kept_for { kept = merge.rename(kept) }
   @kept_for[merge.duplicate] = merge.kept
-  @history.push(Alias { name: merge.duplicate, merged_into: merge.kept, can_undo: true })
+  @history.push(entry)
+}
+
+// Enters the merges into `kept` that an earlier version made.
+fn Aliases.complete_history(edit self, kept: Str) {
+  claim identical(@kept_for, old @kept_for)
+  claim if (old self).agree_with(old @history) and not @kept_for.has(kept) {
+    every name: Text { went_into(@history, name, kept) == @leads(name, kept) }
+  }
+
+  recorded = @family(kept)
+  earlier = @kept_for.keys().filter(name => @kept_for[name] == kept and not recorded.has(name))
+  entries = earlier.map(name => Alias { name, merged_into: kept, can_undo: false })
+  prove every name: Text {
+    if @kept_for.get(name) == kept and not recorded.has(name) {
+      any entry in entries { entry.name == name and entry.merged_into == kept }
+    }
+  } by {
+    prove earlier.has(name)
+  }
+
+  proof family_grows(@history, entries, kept)
+  @history.append(entries)
+  proof family_has_one_meaning(self, @history, kept)
 }
 
 // Whether each recorded merge leads, through later ones, to what its name stands for.
@@ -200,11 +229,15 @@ pub fn Aliases.can_undo(self, name: Str) -> Bool {
 
 // The name, and all that were merged into it, directly or through others.
 pub fn Aliases.family(self, name: Str) -> Set<Text> {
+  claim every other: Text { result.has(other) == went_into(@history, other, name) }
+
   var family = Set<Text>()
   family.add(name)
 
   // Nothing is merged into an alias, so a name's own merge is later than every merge into it.
-  for alias in reverse @history {
+  for at, alias in reverse @history {
+    invariant every other: Text { family.has(other) == went_into(@history[at..], other, name) }
+
     if family.has(alias.merged_into) { family.add(alias.name) }
   }
 
@@ -213,6 +246,20 @@ pub fn Aliases.family(self, name: Str) -> Set<Text> {
 
 // The name stands for itself again, and the rest of its family stand for it.
 pub fn Aliases.undo(edit self, name: Str) {
+  claim not @kept_for.has(name)
+
+  // No other merge is undone, and no name outside the family changes its meaning.
+  claim @history == (old @history).filter(alias => alias.name != name)
+  claim every other: Text {
+    if other != name and (old @kept_for).has(other) {
+      @kept_for.has(other)
+        and @kept_for[other]
+          == if went_into(old @history, other, name) { name } else { (old @kept_for)[other] }
+    } else {
+      not @kept_for.has(other)
+    }
+  }
+
   family = @family(name)
   @history.retain(alias => alias.name != name)
   @kept_for.retain((alias, _) => alias != name)
