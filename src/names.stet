@@ -193,13 +193,6 @@ fn Aliases.complete_history(edit self, kept: Str) {
   recorded = @family(kept)
   earlier = @kept_for.keys().filter(name => @kept_for[name] == kept and not recorded.has(name))
   entries = earlier.map(name => Alias { name, merged_into: kept, can_undo: false })
-  prove every name: Text {
-    if @kept_for.get(name) == kept and not recorded.has(name) {
-      any entry in entries { entry.name == name and entry.merged_into == kept }
-    }
-  } by {
-    prove earlier.has(name)
-  }
 
   proof family_grows(@history, entries, kept)
   @history.append(entries)

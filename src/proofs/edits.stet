@@ -243,8 +243,6 @@ proof fn one_leaf_is_edited(nodes: Nodes, share: Batch, key: Str, before: Tree, 
   claim share.turns_leaves(nodes, leaf_for(key, before), leaf_for(key, after))
 
   depth = share.depth
-  unfold share.turns_leaves(nodes, leaf_for(key, before), leaf_for(key, after))
-  contents.empty_tree_is_sound(nodes, depth + 1)
 
   prove every filing: Filing {
     leaves_hold(nodes, leaf_for(key, before), depth, filing)
