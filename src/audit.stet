@@ -35,19 +35,22 @@ fn check_origins(store: Store) {
   to_come = merging.to_come(store)
   in_batches(store.pages, store.originals[0], originals => {
     shown = originals.map(fact => store.aliases.resolve_fact(fact))
-    ensure(has_all(store, to_come, shown), "an original is kept for a fact that's gone")
+    ensure(
+      unfiled(store, shown).all(fact => to_come.has(fact)),
+      "an original is kept for a fact that's gone",
+    )
   })
 
   in_batches(store.pages, store.derived, derived => {
-    ensure(has_all(store, to_come, derived), "a fact that's gone is marked as merged")
+    ensure(unfiled(store, derived).is_empty(), "a fact that's gone is marked as merged")
     shown = store.aliases.resolve_all(derived)
     explained = store.aliases.resolve_all(origins.originals_of(store, shown.keys()))
     ensure(explained == shown, "a merged fact has no original")
   })
 }
 
-fn has_all(store: Store, to_come: Set<Fact>, facts: [Fact]) -> Bool {
-  origins.missing_from(store, store.tree(:spv), facts).all(fact => to_come.has(fact))
+fn unfiled(store: Store, facts: [Fact]) -> List<Fact> {
+  origins.missing_from(store, store.tree(:spv), facts)
 }
 
 // Enough for neighbors to share their reads, in little memory.

@@ -273,6 +273,33 @@ test "merges are undone or made final in any order, among adds and removes" (see
   )
 }
 
+test "any three changes during the second merge of a chain leave it right to undo" {
+  set_time_limit(120s)
+  var model = Model {}
+  create("db")
+  change("db", (edit store) => {
+    try_add(edit store, edit model, [[0, 3, 3], [1, 3, 4], [2, 3, 4]])
+    try_merge(edit store, edit model, 0, 1)
+    _ = merging.step(edit store, Merge { duplicate: words[0], kept: words[1] }, 1)
+    try_merge(edit store, edit model, 1, 2)
+    for _ in 0..3 {
+      match each(0..4) {
+        0 => try_add(edit store, edit model, [[each(0..3), 3, 3]])
+        1 => try_remove(edit store, edit model, [0, 3, 3])
+        2 => try_unalias(edit store, edit model, 0)
+        else => _ = merging.step(edit store, Merge { duplicate: words[1], kept: words[2] }, 1)
+      }
+
+      expect_same_answers(store, model, [0, 3, 3])
+    }
+
+    for word in each([0, 1], [1, 0]) {
+      try_unmerge(edit store, edit model, word)
+      expect_same_answers(store, model, [0, 3, 3])
+    }
+  })
+}
+
 // All that a store holds.
 fn contents_of(store: Store) -> (List<Set<Fact>>, List<u8>) {
   trees = [store.tree(:spv), store.originals[0], store.derived]

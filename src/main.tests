@@ -583,6 +583,23 @@ test "a new place with a freed name never gets the old one's facts" with scenari
   })
 }
 
+test "a name can be freed while the one that it was merged into is being merged" with scenarios {
+  with_duplicate(() => {
+    for command in [
+      "merge libary library",
+      "merge library market --steps 0",
+      "add libary lift yes",
+      "unalias libary",
+      "check",
+      "unmerge library",
+    ] {
+      _ = facts(command)
+    }
+
+    expect facts("find") == merged_facts
+  })
+}
+
 // The last version without `unmerge` wrote this. It merged a into b and b into c, and then took the
 // first of two steps from d into e.
 const earlier_root =

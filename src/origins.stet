@@ -16,10 +16,13 @@ import ./tree { entries_among }
 
 // Notes that `facts` were given, before they're filed. A merge's steps will file those `to_come`.
 pub fn note_added(edit store: Store, facts: [Fact], to_come: Set<Fact>) {
+  // This is just for speed. With no aliases, a fact that's still marked is its own original.
   if store.aliases.kept_for.is_empty() { return }
 
   originals = facts.filter(fact => store.aliases.are_in(fact) or to_come.has(fact))
-  keep(edit store, originals, originals.map(fact => store.aliases.resolve_fact(fact)))
+  var to_file = originals.map(fact => store.aliases.resolve_fact(fact))
+  to_file.retain(fact => not to_come.has(fact))
+  keep(edit store, originals, to_file)
   store.edit_derived(:remove, facts)
 }
 
