@@ -60,7 +60,6 @@
 - `unalias` frees the old name once its merge has finished, moves no facts, and makes that one merge
   final. What was given under the name, or merged into it, passes to the name that it was merged into.
 - An earlier version's alias counts as merged into the name that it stood for when this version met it.
-  Once this version has changed a store, earlier ones refuse it, so they can't spoil what's kept for undoing.
 - A merge ends by listing the conflicts whose subject or property is the kept name, old or new, each fact
   once, in the order of `conflicts`. It reads no fact that lacks that name. So does a `resume` that
   finishes it, and the same merge if it's asked for again. A `resume` with nothing to do lists none.
