@@ -1,5 +1,4 @@
 // Compares the engine with a plain set of facts, in which a merge happens all at once.
-import arrays
 import bytes
 import io
 import random
@@ -67,8 +66,9 @@ fn Model.unmerge(edit self, alias: Int) -> Unmerged {
 
 fn Model.unalias(edit self, freed: Int) {
   heir = @merged_into[freed]
-  @given =
-    Set.of(@given.map(parts => arrays.map(parts, word => if word == freed { heir } else { word })))
+  var renaming = Model {}
+  renaming.meaning[freed] = heir
+  @given = Set.of(@given.map(parts => renaming.meant(parts)))
   for edit word in @merged_into {
     if word == freed { word = heir }
   }
