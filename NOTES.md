@@ -1,9 +1,11 @@
 # Notes
 
 ## Open questions
-- **What should a running `merge` or `resume` say if its merge is undone between two steps?** It stops
-  and succeeds with "nothing is left to merge from …", as when another run has finished the merge.
-  Only `merges` tells the two apart.
+- **Should `import` unquote a part that's spelled exactly like a stored name?** The ticket on quoting
+  would, but rule 7 says that a printed name can be given back, and `find` prints the name `"Karibu"` just
+  as a spreadsheet saves the cell `Karibu`. The rule is kept, so such a part stays as it is. The cost is
+  that a store which holds `"32"""` from an earlier import goes on reading that cell as `"32"""`, until
+  that name is merged into `32"` or its facts are removed.
 
 ## Rules that must always hold
 1. All three orders show exactly the same facts, after any kill or power cut.
@@ -24,14 +26,22 @@
 11. An unmerge loses no fact that was given and not removed, brings back none that was removed, and
     undoes no other merge.
 12. After any kill, an unmerge is all there or not there at all.
+13. A quote inside a cell's text, such as an inch mark, is neither lost nor doubled by an import. Where
+    the cell is spelled exactly like a stored name, rule 7 comes first.
+14. Unquoting changes nothing in the import of a file with no double quotes.
+15. An import with a bad line adds nothing.
 
 ## Other rules
 - The store also holds the name that an alias leads to, even with no facts left, since `merges` prints it.
   An untidy name isn't remembered once it has left the store.
 - A byte-order mark that begins an import belongs to the first name if the store holds that name with
   it. Otherwise it's the file's, and the name after it counts as given exactly.
+- An import unquotes each quoted part once, unless the store held that exact spelling when the import
+  began. What's left counts as given exactly, so it may be a stored name too.
+- A byte-order mark on a later line isn't the file's, so a part that begins with one isn't quoted.
 - Bad input is refused before the store is opened, unless a part has only spaces and invisible
-  characters. That may be a stored name, and a line that has such a stored name isn't blank.
+  characters, or is quoted and blank inside. That may be a stored name, and a line that has such a stored
+  name isn't blank.
 - A part can be any length. Once it's tidied, it can't be blank, or have a tab, a line break, another
   control character or a mark that changes the direction of text.
 - Only `init` makes a store, so a mistyped folder doesn't start a second one. It leaves an existing
@@ -40,7 +50,7 @@
 - A folder with only one of facts.root and facts.pages is a damaged store, to every command. An `init`
   that was cut short leaves facts.root.new as well, and can be run again.
 - Adding a fact that's there, or removing one that isn't, succeeds and says so.
-- An import skips lines that tidying leaves blank. If any other line is bad, it adds nothing.
+- An import skips lines that unquoting and tidying leave blank.
 - Facts are listed in the order that the lookup reads, sorted by their bytes.
 - Any subject with two or more values for one property is a conflict, for a person to judge.
 - A merge replaces the name wherever it is a whole subject, property or value, and leaves alone a longer
@@ -53,6 +63,8 @@
 - `unmerge NAME` undoes the one merge that made NAME an alias, finished or not, in one change. Names that
   were merged into NAME stand for it again. A merge into an alias counts as one into the kept name that
   it printed, and asking again for a merge that already holds records nothing new.
+- A running `merge` or `resume` that's undone between two steps stops, and succeeds with "nothing is left
+  to merge from …", as when another run has finished it.
 - An unmerge counts as restored the facts that `find` newly shows, and as withdrawn those that it no
   longer shows. It lists no conflicts, and leaves the other lines of `merges` in their order.
 - An unmerge of a name that isn't an alias succeeds and says so. Any other is refused while another merge
