@@ -6,6 +6,7 @@ import io
 import unicode
 import ./catalog
 import ./fact { Fact, Pattern }
+import ./quoting { unquote }
 import ./store { Store }
 
 pub table Problem   | message: Str {
@@ -115,13 +116,38 @@ pub fn GivenPattern.settle(self, store: Store) -> Pattern {
   }
 }
 
-// The lines of an import. Those with three tidy names mean the same to any store.
+// Such a part of an import's line means itself to any store.
+fn is_plain(part: Str) -> Bool { is_tidy(part) and unquote(part) is none }
+
+// Such a part is blank, unless the store holds it or what's between its quotes.
+fn is_blank_unless_held(part: Str) -> Bool {
+  if unquote(part) is some(cell) { trim(cell).is_empty() } else { is_invisible(part) }
+}
+
+// The cell to read in a part's place, if there is one. `find` prints a stored name bare, even one
+// that looks quoted, and it has to mean the same name when it's imported.
+fn quoted_cell(part: Str, held: Set<Text>) -> Text? {
+  cell = try unquote(part)
+  if held.has(part) { none } else { cell }
+}
+
+// Which of the parts, and of the cells inside the quoted ones, the store holds. It's asked only
+// where that makes a difference.
+fn parts_held(store: Store, take parts: List<Str>) -> Set<Text> {
+  parts.retain(part => not is_plain(part))
+  cells = parts.filter_map(unquote)
+  var held = untidy_names_held(store, cells.map(cell => cell[..]))
+  held.add_all(catalog.held_among(store, parts))
+  held
+}
+
+// The lines of an import. Those with three plain parts mean the same to any store.
 pub type Survey { tidy_facts: List<Fact> = [], other_lines: List<Line> = [] }
 
 pub fn Survey.new() -> Survey { Survey {} }
 
 pub fn read_survey(take reader: io.Reader) -> Survey {
-  var survey = Survey {}, number = 0, has_invisible_part = false
+  var survey = Survey {}, number = 0, needs_store = false
 
   // `each_line` would drop a byte-order mark at the start, which may belong to a stored name.
   while reader.read_until('\n') is some(bytes) {
@@ -132,9 +158,9 @@ pub fn read_survey(take reader: io.Reader) -> Survey {
       continue
     }
 
-    // After an invisible part, only the store can tell which line is the first bad one.
-    has_invisible_part = has_invisible_part or line.spellings().any(is_invisible)
-    if not has_invisible_part { _ = line.fact(Set()) }
+    // After such a part, only the store can tell which line is the first bad one.
+    needs_store = needs_store or line.spellings().any(is_blank_unless_held)
+    if not needs_store { _ = line.fact(Set()) }
     survey.other_lines.push(line)
   }
 
@@ -144,7 +170,7 @@ pub fn read_survey(take reader: io.Reader) -> Survey {
 // A fact for each line that isn't blank.
 pub fn Survey.settle(take self, store: Store) -> List<Fact> {
   var facts = take @tidy_facts
-  held = untidy_names_held(store, @other_lines.flat_map(line => line.spellings()))
+  held = parts_held(store, @other_lines.flat_map(line => line.spellings()))
   for line in @other_lines {
     if line.fact(held) is some(fact) { facts.push(fact) }
   }
@@ -173,10 +199,10 @@ fn Line.spellings(self) -> List<Str> {
   parts
 }
 
-// Returns none unless the line is three tidy names.
+// Returns none unless the line is three tidy names, with none of them quoted.
 fn Line.tidy_fact(self) -> Fact? {
   parts = try @parts()
-  if not parts.all(is_tidy) { return none }
+  if not parts.all(is_plain) { return none }
   parse_parts(parts, Set()) catch _ { none }
 }
 
@@ -184,6 +210,11 @@ fn Line.tidy_fact(self) -> Fact? {
 fn Line.fact(self, held: Set<Text>) -> Fact? {
   var parts = @parts() else fail BadLine { number: @number, problem: :not_utf8 }
   if not held.has(parts[0]) { parts[0] = @without_file_mark(parts[0]) }
+  cells = parts.map(part => quoted_cell(part, held))
+  for at, cell in cells {
+    if cell is some(text) { parts[at] = text }
+  }
+
   parse_parts(parts, held) catch problem { fail BadLine { number: @number, problem } }
 }
 

@@ -17,7 +17,26 @@ test "a name that was printed is the same name when it's typed again" (typed: Te
   tidied = name(typed, Set()) catch _ { return }
   expect name(tidied, Set()) == tidied
   line = Line { number: 1, bytes: "{tidied}\t{tidied}\t{tidied}".into_bytes() }
-  expect line.tidy_fact() == Fact(tidied, tidied, tidied)
+  expect line.fact(Set.of([tidied])) == Fact(tidied, tidied, tidied)
+
+  // Only a name that looks quoted has to be looked up in the store.
+  if unquote(tidied) is none {
+    expect line.tidy_fact() == Fact(tidied, tidied, tidied)
+  } else {
+    expect line.tidy_fact() is none
+  }
+}
+
+test "a quoted cell means what its text would on the command line" (between_quotes: List<Text>) {
+  typed = between_quotes.join(`"`).replace("\t", " ")
+  part = `"` + typed.replace(`"`, `""`) + `"`
+  line = Line { number: 1, bytes: "\u{feff}{part}\tdoor\t{part}\r".into_bytes() }
+  meant = name(typed, Set()) catch problem {
+    expect line.fact(Set()) fails BadLine { number: 1, problem }
+    return
+  }
+
+  expect line.fact(Set()) == Fact(meant, "door", meant)
 }
 
 const invisibles = "\u{ad}\u{200b}\u{2060}\u{feff}"

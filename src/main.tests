@@ -124,6 +124,93 @@ test "an import with a bad line adds nothing" with scenarios {
   })
 }
 
+const quoted_survey = "\u{feff}"
+  + [
+    `"Kenyatta Hospital, Ward 4"|door width|"32"""`,
+    `Kenyatta Hospital, Ward 4|door width|32"`,
+    `"St Mary's ""Annex"""|"ramp"|" yes "`,
+    `""|""|""`,
+    `City Hall|sign|"Exit" or "Toka"`,
+    `City Hall|lift|"broken`,
+    `City Hall|sign|"""Karibu"""`,
+  ]
+    .map(row => row.replace("|", "\t") + "\r\n")
+    .join("")
+
+fn import_text(survey: Str) -> CommandResult { run_command("db import -", input: survey) }
+
+fn with_quoted_survey(scene: fn()) {
+  scenarios.run(main, autostart: false, () => {
+    expect facts("init") == "the store is ready\n"
+    expect import_text(quoted_survey) == CommandResult { stdout: "5 added, 1 already known\n" }
+    scene()
+  })
+}
+
+test "an import takes off a spreadsheet's quoting, and the command line doesn't" with scenarios {
+  with_quoted_survey(() => {
+    expect facts("find")
+      == "City Hall\tlift\t\"broken\nCity Hall\tsign\t\"Exit\" or \"Toka\"\n"
+        + "City Hall\tsign\t\"Karibu\"\nKenyatta Hospital, Ward 4\tdoor width\t32\"\n"
+        + "St Mary's \"Annex\"\tramp\tyes\n"
+    expect facts(`add 'City Hall' sign '"Karibu"'`) == "0 added, 1 already known\n"
+    expect facts(`count -v '32"'`) == "1\n" and facts(`count -v '"yes"'`) == "0\n"
+  })
+}
+
+test "quotes don't make a bad line good, and its import adds nothing" with scenarios {
+  with_quoted_survey(() => {
+    not_three = "expected a subject, a property and a value, with tabs between them"
+    (value, message) = each(
+      (`" "`, "line 2: a part can't be blank"),
+      (`""`, "line 2: a part can't be blank"),
+      ("\"ring\tthe bell\"", "line 2: {not_three}"),
+      ("\"ring\nthe bell\"", "line 3: {not_three}"),
+      ("\"a\rb\"", "line 2: a part can't have a tab, a line break or another control character"),
+    )
+    expect import_text("Archives\ttoilet\tyes\nArchives\tnote\t{value}\n") == failure(2, message)
+    expect facts("count") == "5\n"
+  })
+}
+
+test "a printed name that looks quoted is the same name when it's imported" with scenarios {
+  with_quoted_survey(() => {
+    before = state_of("db")
+    expect import_text(facts("find")).stdout == "0 added, 5 already known\n"
+    expect import_text(quoted_survey).stdout == "0 added, 6 already known\n"
+    expect state_of("db") == before
+  })
+}
+
+test "a cell that an earlier import stored with its quoting is mended by a merge" with scenarios {
+  with_store(() => {
+    store_as_spelled("db", [Fact("clinic", "door", `"32"""`)])
+    _ = import_text("market\tdoor\t\"32\"\"\"\nschool\tdoor\t32\"\n")
+    expect facts("tally value -p door") == "2\t\"32\"\"\"\n1\t32\"\n"
+
+    _ = facts(`merge '"32"""' '32"'`)
+    _ = import_text("library\tdoor\t\"32\"\"\"\n")
+    expect facts("tally value -p door") == "4\t32\"\n"
+  })
+}
+
+test "what's between the quotes may be a stored name that isn't tidy" with scenarios {
+  with_store(() => {
+    name = each("\u{feff}market", "\u{200b}", " cafe\u{301}", `32"  wide`)
+    store_as_spelled("db", [Fact(name, name, name)])
+    cell = `"` + name.replace(`"`, `""`) + `"`
+    expect import_text("{each("", "\u{feff}")}{cell}\t{cell}\t{cell}\r\n").stdout
+      == "0 added, 1 already known\n"
+  })
+}
+
+test "only the file's own byte-order mark may come before an opening quote" with scenarios {
+  with_store(() => {
+    _ = import_text("\u{feff}\"a\"\tdoor\t \"wide\"\n\u{feff}\"b\"\tdoor\t\"wide\"")
+    expect facts("find -p door") == "a\tdoor\t\"wide\"\n\"b\"\tdoor\twide\n"
+  })
+}
+
 test "each kind of failure has its message and exit code" with scenarios {
   with_store(() => {
     expect run_command("bd add a b c") == failure(1, "there's no store in bd: make one with init")
@@ -780,6 +867,18 @@ test "however a stored name is spelled, every command treats it as it would a pl
   })
 }
 
+test "a stored name that looks quoted means the same to import as to add, whatever holds it"
+    with scenarios {
+  scenarios.run(main, autostart: false, () => {
+    name = each(`"market"`, `"32"""`, `""`, `" "`, `"a  b"`, "\u{feff}\"market\"")
+    holder = each(Holder.all)
+    for folder in ["db", "twin"] { hold_name(folder, name, holder) }
+    expect import_text("{each("", "\u{feff}")}{name}\t{name}\t{name}\r\n")
+      == run_command("twin add '{name}' '{name}' '{name}'")
+    expect state_of("db") == state_of("twin")
+  })
+}
+
 test "a file's own byte-order mark doesn't hide the stored name after it" with scenarios {
   with_marked_name(() => {
     write_file("survey", each("", "\u{feff}") + marked_row)
@@ -801,6 +900,8 @@ test "bad input is refused at its first bad line, and before the store is opened
     expect run_command("db import -", input: "a\tb\tc\na\t\u{feff}\tc\na\tb\n")
       == failure(2, "line 2: a part can't be blank")
     expect run_command("bd import -", input: "a \tb\tc\na\t\tc\n")
+      == failure(2, "line 2: a part can't be blank")
+    expect run_command("bd import -", input: "\"a\"\tb\tc\na\t\tc\n")
       == failure(2, "line 2: a part can't be blank")
     expect run_command("bd add a ' ' c") == failure(2, "a part can't be blank")
   })
