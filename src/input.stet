@@ -210,7 +210,9 @@ fn Line.tidy_fact(self) -> Fact? {
 fn Line.fact(self, held: Set<Text>) -> Fact? {
   var parts = @parts() else fail BadLine { number: @number, problem: :not_utf8 }
   if not held.has(parts[0]) { parts[0] = @without_file_mark(parts[0]) }
-  cells = parts.map(part => quoted_cell(part, held))
+
+  // The test for a quote is just for speed.
+  cells: List<Text?> = if @bytes.has('"') { parts.map(part => quoted_cell(part, held)) } else { [] }
   for at, cell in cells {
     if cell is some(text) { parts[at] = text }
   }
