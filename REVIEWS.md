@@ -76,3 +76,66 @@ README.md or NOTES.md names each of these gaps. I tried them, and each can hurt 
 - 200 stores with a file cut short or a bit flipped. `find` was right, or reported the damage.
 - Names like options, bytes that aren't UTF-8, a full output, a store inside a store, and `find` piped into
   `import`.
+
+## 2027-01-08, again, at 342e4a9
+
+This one looked where the review above didn't. It found one bug, of speed. The code hasn't changed since
+that review, so its two bugs still stand.
+
+### Bugs
+
+**1. Merging two properties takes well over a minute and writes 8 GB, where seconds would do.**
+
+```sh
+facts db init
+seq 500000 | awk '{ print "Building " $1 "\tphone\t07" 10000000 + $1 * 7919 % 500009
+  print "Building " $1 "\tramp\tyes" }' | facts db import -
+facts db add Archives telephone 0712345678
+time facts db merge phone telephone
+```
+
+- Right answer: about 10 s. README.md says that among a million facts, "merging a name that's in 250,000
+  of them takes 5 s", and this name is in twice as many. The owner does merge properties, as with
+  `elevator` and `lift` in the ticket on look-alike names.
+- What it did: it took 85 s (97 s on a second run), and wrote 8.4 GB for a store of 83 MB. With
+  `--step-size 1000000`, the same merge gave the same facts in 7 s, and wrote 0.17 GB.
+- At README.md's own size, 250,000 of a million, merging a value took 5 s. In the same store, merging the
+  property `phone` took 37 s, and `ward`, with 1,450 different values, took 32 s.
+
+### For the owner to decide
+
+README.md or NOTES.md allows or warns of each of these. I tried them, and each can hurt.
+
+1. **A change that meets a restore succeeds, but isn't in the restored store.** I ran README.md's restore
+   during `merge Old New`. The merge said `nothing is left to merge from "Old" into "New"`, though all
+   200,000 facts were still under Old, and the merge in `replaced` was unfinished too. Those words were
+   agreed for a merge that's undone, but they read as if it were done. An `add` that was waiting while the
+   folders were swapped said `1 added`, and `find` then lacked the fact.
+2. **A repeated `resume` can leave a merge's conflicts unlisted.** I paused a merge of a working lift into
+   a broken one. `resume > /dev/full` gave exit code 3, and running it again said only `nothing is left to
+   merge`. So does a `resume` after a kill just past the last step. Rule 8 asks for the list, and a later
+   line of NOTES.md excuses it. `conflicts` shows them.
+3. **An earlier store's untidy name can be split by the very cell that made it.** The first version
+   (fff7d11) imported `City  Hall `, with two spaces inside and one after, and stored it trimmed. That cell
+   isn't the stored spelling, so this version tidies it to another name. A later survey's broken lift went
+   there, and `conflicts` was empty. No command lists the untidy names that need merging.
+4. **Ctrl-Z on a merge can stop every lookup.** With the merge suspended, a `count` was still waiting after
+   20 s, though it did say that it was waiting for the lock. Ctrl-C is safe.
+5. **Restoring only facts.root can pass `check`, and the next change then destroys the newer pages.** With
+   the root of a one-fact backup over a store of 5,001, `check` said ok, and an `add` emptied facts.pages.
+   Putting the right root back then gave a damaged store. README.md does say to restore both files.
+
+### Tried, with no fault found
+
+- 1,302 random histories of up to 45 changes that an earlier version (fff7d11 or d410a02) began and this
+  one went on with, against a separate model. They compared refusals, closing lists, `check`, and `find`,
+  `count`, `tally` and `conflicts` with known parts, also during a paused merge.
+- 4,160 runs with a kill or an error put into one system call by strace, in turn for the file calls of
+  `init`, `import`, `remove`, `merge`, `unmerge`, `unalias`, `find` and `check`. Each change was whole, each
+  success was true, and running it again finished the job and left no stray file.
+- 353,794 names against Python's NFC, with each allowed character of Unicode 14, and mixed accents and spaces.
+- Lookups and adds during a large merge, and among eight loops of adds. None waited a second.
+- SIGINT, SIGTERM and SIGHUP during a merge and a piped import. Imports through a link, a named pipe and a
+  nonblocking pipe. Closed input and output, odd paths for a store, and extreme step sizes.
+- Files in UTF-16 or with only carriage returns, which are refused. A store's permissions and owner, which
+  a change keeps. A store with 5,000 aliases, where a count took 6 ms.
