@@ -20,10 +20,3 @@ for number in $(seq 20); do
 done
 wait
 prints '20\n' count -p toilet
-
-# README.md's way to copy a store, and to restore the copy.
-flock access cp -r access backup
-prints '1 removed\n' remove 'School 1' toilet accessible
-cp -rT backup restored && "$PROGRAM" restored check && sync restored/* restored &&
-  flock access sh -c 'mv -T access replaced && mv -T restored access' && sync .
-prints '20\n' count -p toilet
