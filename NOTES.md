@@ -30,6 +30,8 @@
     the cell is spelled exactly like a stored name, rule 7 comes first.
 14. Unquoting changes nothing in the import of a file with no double quotes.
 15. An import with a bad line adds nothing.
+16. README.md's restore brings back the latest finished backup, and deletes no store that an earlier
+    restore set aside, however often either is run or cut short.
 
 ## Other rules
 - The store also holds the name that an alias leads to, even with no facts left, since `merges` prints it.
