@@ -204,10 +204,22 @@ test "what's between the quotes may be a stored name that isn't tidy" with scena
   })
 }
 
-test "only the file's own byte-order mark may come before an opening quote" with scenarios {
+test "a byte-order mark may come before an opening quote, but only at the start of a line"
+    with scenarios {
   with_store(() => {
-    _ = import_text("\u{feff}\"a\"\tdoor\t \"wide\"\n\u{feff}\"b\"\tdoor\t\"wide\"")
-    expect facts("find -p door") == "a\tdoor\t\"wide\"\n\"b\"\tdoor\twide\n"
+    _ = import_text(
+      "\u{feff}\"a\"\tdoor\t \"wide\"\n\u{feff}\"b\"\tdoor\t\"wide\"\nc\tdoor\t\u{feff}\"wide\""
+    )
+    expect facts("find -p door") == "a\tdoor\t\"wide\"\nc\tdoor\t\"wide\"\nb\tdoor\twide\n"
+  })
+}
+
+test "a joined survey that begins with a quoted place doesn't split it in two" with scenarios {
+  with_store(() => {
+    first = "\u{feff}\"Ward 4, East\"\tlift\tworking\r\n"
+    _ = import_text(first + first.replace("working", "broken"))
+    expect facts(each("find -s 'Ward 4, East'", "conflicts"))
+      == "Ward 4, East\tlift\tbroken\nWard 4, East\tlift\tworking\n"
   })
 }
 
