@@ -898,6 +898,32 @@ test "a file's own byte-order mark doesn't hide the stored name after it" with s
   })
 }
 
+test "the marks that begin any line are dropped, but for those that a stored name has"
+    with scenarios {
+  set_time_limit(120s)
+  scenarios.run(main, autostart: false, () => {
+    (part, unmarked) = each(("ward", "ward"), (`"ward, 4"`, "ward, 4"))
+    (stored_marks, given_marks) = (each(1, 2), each(0..=3))
+    stored = "\u{feff}".repeat(stored_marks) + part
+    holder = each(Holder.all)
+    for folder in ["db", "twin"] { hold_name(folder, stored, holder) }
+
+    line = "\u{feff}".repeat(given_marks) + "{part}\tlift\tbroken\r\n"
+    meant = if given_marks >= stored_marks { stored[..] } else { unmarked }
+    expect import_text(each("", "\u{feff}\r\n\u{feff}\u{feff}\"\"\t\"\"\t\"\"\r\n") + line)
+      == run_command("twin add '{meant}' lift broken")
+    expect state_of("db") == state_of("twin")
+  })
+}
+
+test "after any number of marks, the stored name with the most of them is meant" with scenarios {
+  with_marked_name(() => {
+    store_as_spelled("db", [Fact("\u{feff}\u{feff}\u{feff}library", "door", "wide")])
+    survey = "\u{feff}{marked_row}" + "\u{feff}".repeat(each(3, 300_000)) + "library\tdoor\twide\n"
+    expect import_text(survey).stdout == "0 added, 2 already known\n"
+  })
+}
+
 test "only the parts that are spelled exactly as they're stored are left untidied" with scenarios {
   with_marked_name(() => {
     write_file("survey", "\n\u{feff}library\t door\twide \n\u{feff}library \tdoor\tnarrow\n")
