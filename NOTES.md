@@ -36,11 +36,11 @@
 ## Other rules
 - The store also holds the name that an alias leads to, even with no facts left, since `merges` prints it.
   An untidy name isn't remembered once it has left the store.
-- A byte-order mark that begins an import belongs to the first name if the store holds that name with
-  it. Otherwise it's the file's, and the name after it counts as given exactly.
+- Byte-order marks that begin any line of an import belong to its first name if the store holds that name
+  with them, and as many as can do. The rest are the files', and the name after them counts as given exactly.
 - An import unquotes each quoted part once, unless the store held that exact spelling when the import
   began. What's left counts as given exactly, so it may be a stored name too.
-- A byte-order mark on a later line isn't the file's, so a part that begins with one isn't quoted.
+- A byte-order mark after a tab isn't a file's, so a part that begins with one there isn't quoted.
 - Bad input is refused before the store is opened, unless a part has only spaces and invisible
   characters, or is quoted and blank inside. That may be a stored name, and a line that has such a stored
   name isn't blank.

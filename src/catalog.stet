@@ -83,6 +83,14 @@ pub fn held_among(store: Store, take names: List<Str>) -> Set<Text> {
   held
 }
 
+// The names that the store holds, as above, that begin with `start`.
+pub fn held_beginning(store: Store, start: Str) -> Set<Text> {
+  merged = store.aliases.kept_for.keys() + store.aliases.kept_for.values()
+  var held = Set.of(merged.filter(name => name.starts_with(start)))
+  for filed in store.trees { held.extend(tree.parts_beginning(store.pages, filed, start)) }
+  held
+}
+
 // Whether a stored fact is one that was asked for, or will be when the merge has finished.
 spec fn is_match(store: Store, asked: Pattern, fact: Fact) -> Bool {
   shown = if store.unfinished is some(progress) { progress.merge.apply(fact) } else { fact }

@@ -168,6 +168,9 @@ fn expect_same_answers(store: Store, model: Model, parts: [Int; 3]) {
 
   expect held_among(store, parts.map(word => words[word][..]))
     == Set.of(parts.filter(word => model.holds(word)).map(word => copy words[word]))
+  start = words[parts[2]]
+  held = Set.of([0, 1, 2, 3, 4].filter(word => model.holds(word)).map(word => copy words[word]))
+  expect held_beginning(store, start) == held.filter(name => name.starts_with(start))
 }
 
 fn take_random_step(edit store: Store, edit model: Model, edit rng: random.Rng) {
@@ -426,6 +429,7 @@ test "looking for names reads only the pages that lead to them, and each of thos
   names = List.filled_by(2000, i => ["building {i / 3}", "door {i / 3}", "{i / 3} steps"][i % 3])
   expect view("db", store => held_among(store, names.map(name => name[..]))).size == 40 + 25 + 37
   expect pages_read_by(store => { _ = held_among(store, ["door 10"]) }) <= 6
+  expect pages_read_by(store => { _ = held_beginning(store, "door 10") }) <= 6
 
   reads = pages_read_by(store => { _ = held_among(store, names.map(name => name[..])) })
   expect Set.of(Disk.read_at.calls.last_items(reads).map(call => call.args.at)).size == reads

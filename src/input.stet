@@ -159,7 +159,7 @@ pub fn read_survey(take reader: io.Reader) -> Survey {
     }
 
     // After such a part, only the store can tell which line is the first bad one.
-    needs_store = needs_store or line.spellings().any(is_blank_unless_held)
+    needs_store = needs_store or line.may_have_a_blank()
     if not needs_store { _ = line.fact(Set()) }
     survey.other_lines.push(line)
   }
@@ -169,47 +169,72 @@ pub fn read_survey(take reader: io.Reader) -> Survey {
 
 // A fact for each line that isn't blank.
 pub fn Survey.settle(take self, store: Store) -> List<Fact> {
-  var facts = take @tidy_facts
-  held = parts_held(store, @other_lines.flat_map(line => line.spellings()))
-  for line in @other_lines {
+  var facts = take @tidy_facts, lines = take @other_lines
+  find_own_marks(store, edit lines)
+  held = parts_held(store, lines.flat_map(line => line.parts() else []))
+  for line in lines {
     if line.fact(held) is some(fact) { facts.push(fact) }
   }
 
   facts
 }
 
-data Line { number: Int, bytes: List<u8> }
+const byte_order_mark = "\u{feff}"
+
+// How many bytes at the start are byte-order marks.
+fn size_of_marks(bytes: [u8]) -> Int {
+  var size = 0
+  while bytes[size..].starts_with(byte_order_mark) { size += byte_order_mark.size }
+  size
+}
+
+// The byte-order marks that begin a line come from the files that were joined there, unless the
+// store holds its first name with some of them. `own_marks` is the size of those.
+data Line { number: Int, bytes: List<u8>, own_marks: Int = 0 }
+
+fn Line.is_marked(self) -> Bool { @bytes.starts_with(byte_order_mark) }
+
+// Asking the store about each number of marks would take too long on a line that has many.
+fn find_own_marks(store: Store, edit lines: [Line]) {
+  if not lines.any(line => line.is_marked()) { return }
+
+  var stored_marks = Map<Text, List<Int>>()
+  for stored in catalog.held_beginning(store, byte_order_mark) {
+    size = size_of_marks(stored)
+    stored_marks.get_or_insert(stored[size..], []).push(size)
+  }
+
+  for edit line in lines {
+    if line.is_marked()
+        and line.parts() is some(parts)
+        and stored_marks.get(parts[0]) is some(sizes) {
+      line.own_marks = sizes.filter(size => size <= size_of_marks(line.bytes)).max() else 0
+    }
+  }
+}
 
 // Returns none if the line isn't UTF-8.
 fn Line.parts(self) -> List<Str>? {
-  text = try @bytes.utf8()
+  text = try @bytes[size_of_marks(@bytes) - @own_marks..].utf8()
   text.trim_suffix("\r").split('\t').list()
 }
 
-// A byte-order mark that begins the first line may be the file's, and no part of a name.
-fn Line.without_file_mark(self, first_part: Str) -> Str {
-  if @number == 1 { first_part.trim_prefix("\u{feff}") } else { first_part }
-}
-
-// Each spelling that may be one of the line's names.
-fn Line.spellings(self) -> List<Str> {
-  var parts = @parts() else return []
-  unmarked = @without_file_mark(parts[0])
-  if unmarked != parts[0] { parts.push(unmarked) }
-  parts
+// Whether only the store can tell if one of its parts is blank.
+fn Line.may_have_a_blank(self) -> Bool {
+  parts = @parts() else return false
+  parts.any(is_blank_unless_held) or (@is_marked() and trim(parts[0]).is_empty())
 }
 
 // Returns none unless the line is three tidy names, with none of them quoted.
 fn Line.tidy_fact(self) -> Fact? {
   parts = try @parts()
-  if not parts.all(is_plain) { return none }
+  if @is_marked() or not parts.all(is_plain) { return none }
   parse_parts(parts, Set()) catch _ { none }
 }
 
 // Returns none for a blank line.
 fn Line.fact(self, held: Set<Text>) -> Fact? {
   var parts = @parts() else fail BadLine { number: @number, problem: :not_utf8 }
-  if not held.has(parts[0]) { parts[0] = @without_file_mark(parts[0]) }
 
   // The test for a quote is just for speed.
   cells: List<Text?> = if @bytes.has('"') { parts.map(part => quoted_cell(part, held)) } else { [] }

@@ -71,6 +71,24 @@ pub fn entries_among(pages: Pager, tree: Tree, names: [Str]) -> List<Entry> {
   found
 }
 
+// The parts that come next in a filing, and begin with `start`.
+pub fn parts_beginning(pages: Pager, tree: Tree, start: Str) -> List<Text> {
+  current = load(pages, tree)
+  var found = List<Text>()
+  for entry in reverse current.entries {
+    is_match = entry.key.starts_with(start)
+    if current.height > 0 and (is_match or entry.key < start) {
+      found.append(parts_beginning(pages, entry.below, start))
+    } else if is_match {
+      found.push(entry.key)
+    }
+
+    if entry.key < start { break }
+  }
+
+  found
+}
+
 pub type Flow = go_on | stop
 
 // Visits the filings that begin with `prefix`, in order, until `visit` says to stop.
