@@ -182,14 +182,54 @@ test "a printed name that looks quoted is the same name when it's imported" with
   })
 }
 
+fn two_readings(line: Int, part: Str) -> CommandResult {
+  advice = "merge the two names, or correct the cell"
+  failure(1, "line {line}: {part} could be the stored name or a quoted cell: {advice}")
+}
+
+test "a name in quotes doesn't capture later surveys" with scenarios {
+  scenarios.run(main, autostart: false, () => {
+    expect facts("init") == "the store is ready\n"
+    joined = rows([
+      "\u{feff}Archives, ramp, yes",
+      "\u{feff}\"WARD\", lift, broken",
+      `"WARD", lift, working`,
+      "\u{feff}" + `"", "", ""`,
+      "\u{feff}\u{feff}" + `"City Hall", "ramp", """yes"""`,
+      `City Hall, note, """"""`,
+    ])
+    expect import_text(joined.replace("WARD", "Ward 4, East").replace("\n", "\r\n")).stdout
+      == "5 added, 0 already known\n"
+
+    market = rows(["Market, toilet, yes", `"Market", "ramp", "yes"`])
+    expect import_text(market) == two_readings(2, `"yes"`)
+    expect import_text(rows([`Library, ramp, ""`])) == two_readings(1, `""`)
+    expect import_text(facts("find") + rows([`School, ramp, """yes"""`])).stdout
+      == "1 added, 5 already known\n"
+
+    expect facts(`merge '"yes"' yes`) == "merged \"\"yes\"\" into \"yes\": 2 moved, 0 collapsed\n"
+    expect import_text(market).stdout == "2 added, 0 already known\n"
+    expect facts("find")
+      == rows([
+        "Archives, ramp, yes",
+        `City Hall, note, ""`,
+        "City Hall, ramp, yes",
+        "Market, ramp, yes",
+        "Market, toilet, yes",
+        "School, ramp, yes",
+      ]) + "Ward 4, East\tlift\tbroken\nWard 4, East\tlift\tworking\n"
+  })
+}
+
 test "a cell that an earlier import stored with its quoting is mended by a merge" with scenarios {
   with_store(() => {
     store_as_spelled("db", [Fact("clinic", "door", `"32"""`)])
-    _ = import_text("market\tdoor\t\"32\"\"\"\nschool\tdoor\t32\"\n")
-    expect facts("tally value -p door") == "2\t\"32\"\"\"\n1\t32\"\n"
+    survey = rows([`market, door, "32"""`, `library, door, "32"""`])
+    expect import_text(survey) == two_readings(1, `"32"""`)
 
+    _ = facts(`add school door '32"'`)
     _ = facts(`merge '"32"""' '32"'`)
-    _ = import_text("library\tdoor\t\"32\"\"\"\n")
+    _ = import_text(survey)
     expect facts("tally value -p door") == "4\t32\"\n"
   })
 }
