@@ -919,15 +919,103 @@ test "however a stored name is spelled, every command treats it as it would a pl
   })
 }
 
-test "a stored name that looks quoted means the same to import as to add, whatever holds it"
+test "a stored name that looks quoted is quoted again in a new fact, whatever holds it"
     with scenarios {
   scenarios.run(main, autostart: false, () => {
     name = each(`"market"`, `"32"""`, `""`, `" "`, `"a  b"`, "\u{feff}\"market\"")
     holder = each(Holder.all)
     for folder in ["db", "twin"] { hold_name(folder, name, holder) }
-    expect import_text("{each("", "\u{feff}")}{name}\t{name}\t{name}\r\n")
-      == run_command("twin add '{name}' '{name}' '{name}'")
+    var line = "{each("", "\u{feff}")}{name}\t{name}\t{name}\r\n"
+    if name.starts_with(`"`) {
+      expect import_text(line) == two_readings(1, name)
+      line = line.replace(name, `"` + name.replace(`"`, `""`) + `"`)
+    }
+
+    expect import_text(line) == run_command("twin add '{name}' '{name}' '{name}'")
     expect state_of("db") == state_of("twin")
+  })
+}
+
+// Some parts of a line, and the cell that a spreadsheet means by each.
+const cell_in: Map<Text, Text> = Map.of_pairs([
+  ("yes", "yes"),
+  ("no", "no"),
+  (`"yes"`, "yes"),
+  (`" yes"`, "yes"),
+  (`"""yes"""`, `"yes"`),
+  (`""`, ""),
+])
+
+// Gives the store some of those parts as names, merges some, and returns the ones that it holds.
+fn hold_random_names(edit rng: random.Rng) -> List<Text> {
+  var held = cell_in.keys().filter(part => not part.has('"') or rng.below(4) > 0)
+  for name in held { _ = facts("add school ramp '{name}'") }
+  for _ in 0..rng.below(4) {
+    rng.shuffle(edit held)
+    _ = run_command("db merge '{held[0]}' '{held[1]}' --steps {rng.below(2)}")
+  }
+
+  held
+}
+
+// The name that this one stands for on the command line, or none if it's blank.
+fn meaning_of(name: Str) -> Text? {
+  try run_command("db explain -s '{name}'").stdout
+    .trim_prefix("order spv: ")
+    .strip_suffix(" > * > *\n")
+}
+
+test "an import is refused just when it would have to guess at a new fact" (seed: u64)
+    with scenarios {
+  set_time_limit(120s)
+  with_store(() => {
+    var rng = random.new(seed), survey = "", problems = List<CommandResult>()
+    held = hold_random_names(edit rng)
+    known = facts("find")
+    var expected = copy known
+    for number in 1..=3 {
+      place = ["school", "school", "market"][rng.below(3)]
+      part = cell_in.keys()[rng.below(cell_in.size)]
+      survey += "{place}\tramp\t{part}\n"
+      as_cell = meaning_of(cell_in[part])
+      value = (if held.has(part) { meaning_of(part) } else { as_cell }) else {
+        problems.push(failure(2, "line {number}: a part can't be blank"))
+        continue
+      }
+
+      shown = "{place}\tramp\t{value}\n"
+      if as_cell != value and not known.contains(shown) {
+        problems.push(two_readings(number, part))
+      }
+
+      expected += shown
+    }
+
+    root_before = read_file_bytes("db/facts.root")
+    outcome = import_text(survey)
+    if (problems.first_where(problem => problem.exit_code == 2) else problems.first())
+        is some(worst) {
+      expect outcome == worst and read_file_bytes("db/facts.root") == root_before
+    } else {
+      expect outcome.exit_code == 0 and Set.of(facts("find").lines()) == Set.of(expected.lines())
+    }
+
+    printed = facts("find")
+    expect import_text(printed).stdout == "0 added, {printed.lines().size} already known\n"
+  })
+}
+
+test "a refusal names the first doubtful part, even if another line gives the same fact"
+    with scenarios {
+  with_store(() => {
+    for command in [`add '"clinic"' '"ramp"' '"yes"'`, `merge '"clinic"' clinic`] {
+      _ = facts(command)
+    }
+
+    survey =
+      rows([`clinic, """ramp""", """ramp"""`, `"clinic", "ramp", "ramp"`, `"yes", "ramp", no`])
+    expect import_text(survey) == two_readings(2, `"ramp"`)
+    expect import_text(survey.lines()[2]) == two_readings(1, `"yes"`)
   })
 }
 
