@@ -1,11 +1,9 @@
 # Notes
 
 ## Open questions
-- **Should `import` unquote a part that's spelled exactly like a stored name?** The ticket on quoting
-  would, but rule 7 says that a printed name can be given back, and `find` prints the name `"Karibu"` just
-  as a spreadsheet saves the cell `Karibu`. The rule is kept, so such a part stays as it is. The cost is
-  that a store which holds `"32"""` from an earlier import goes on reading that cell as `"32"""`, until
-  that name is merged into `32"` or its facts are removed.
+- **Should an imported line with two readings count as given, when it's accepted?** It does today, under the
+  stored name, since the ticket keeps such lines as they were. So `"yes"` cells that were imported while
+  `"yes"` was merged into `yes` go back to `"yes"`, quotes and all, if that merge is undone.
 
 ## Rules that must always hold
 1. All three orders show exactly the same facts, after any kill or power cut.
@@ -18,7 +16,7 @@
 5. However often a merge is stopped and resumed, it ends the same, with no fact under the old name.
 6. A damaged file is reported, and never read as if it held other facts.
 7. Any name that the store prints can be given back, and means that same name, whichever version
-   stored it.
+   stored it. Only for a new fact in an import does rule 17 come first.
 8. A finished merge lists every conflict that it made, if that conflict still stands.
 9. New lookups never keep a waiting change out.
 10. A merge followed by its unmerge leaves exactly the facts and aliases that were there before, however
@@ -27,11 +25,13 @@
     undoes no other merge.
 12. After any kill, an unmerge is all there or not there at all.
 13. A quote inside a cell's text, such as an inch mark, is neither lost nor doubled by an import. Where
-    the cell is spelled exactly like a stored name, rule 7 comes first.
+    the cell is spelled exactly like a stored name, rules 7 and 17 come first.
 14. Unquoting changes nothing in the import of a file with no double quotes.
 15. An import with a bad line adds nothing.
 16. README.md's restore brings back the latest finished backup, and deletes no store that an earlier
     restore set aside, however often either is run or cut short.
+17. An import never adds a fact by guessing between two readings.
+18. Importing what `find` has just printed into the same store succeeds, and adds nothing.
 
 ## Other rules
 - The store also holds the name that an alias leads to, even with no facts left, since `merges` prints it.
@@ -40,6 +40,8 @@
   with them, and as many as can do. The rest are the files', and the name after them counts as given exactly.
 - An import unquotes each quoted part once, unless the store held that exact spelling when the import
   began. What's left counts as given exactly, so it may be a stored name too.
+- A line with two readings is new unless the store showed its fact when the import began, even if another
+  line of that import gives the same fact.
 - A byte-order mark after a tab isn't a file's, so a part that begins with one there isn't quoted.
 - Bad input is refused before the store is opened, unless a part has only spaces and invisible
   characters, or is quoted and blank inside. That may be a stored name, and a line that has such a stored

@@ -6,6 +6,7 @@ import io
 import unicode
 import ./catalog
 import ./fact { Fact, Pattern }
+import ./names { Aliases }
 import ./quoting { unquote }
 import ./store { Store }
 
@@ -17,6 +18,14 @@ pub table Problem   | message: Str {
 }
 
 pub data BadLine { number: Int, problem: Problem }
+
+// A part of that line could be a stored name or a quoted cell, and those mean different names.
+pub data Doubt { number: Int, part: Text }
+
+pub fn Doubt.message(self) -> Text {
+  advice = "merge the two names, or correct the cell"
+  "line {@number}: {@part} could be the stored name or a quoted cell: {advice}"
+}
 
 // The soft hyphen, the zero-width space, the word joiner and the byte-order mark.
 fn is_dropped(character: Char) -> Bool {
@@ -131,6 +140,14 @@ fn quoted_cell(part: Str, held: Set<Text>) -> Text? {
   if held.has(part) { none } else { cell }
 }
 
+fn has_two_readings(part: Str, held: Set<Text>, aliases: Aliases) -> Bool {
+  if not held.has(part) { return false }
+
+  cell = unquote(part) else return false
+  unquoted = name(cell, held) catch Problem(_) { return true }  // A blank cell is a reading too.
+  aliases.resolve(unquoted) != aliases.resolve(part)
+}
+
 // Which of the parts, and of the cells inside the quoted ones, the store holds. It's asked only
 // where that makes a difference.
 fn parts_held(store: Store, take parts: List<Str>) -> Set<Text> {
@@ -167,15 +184,25 @@ pub fn read_survey(take reader: io.Reader) -> Survey {
   survey
 }
 
-// A fact for each line that isn't blank.
+// A fact for each line that isn't blank. A line that's in doubt has to be known already.
 pub fn Survey.settle(take self, store: Store) -> List<Fact> {
   var facts = take @tidy_facts, lines = take @other_lines
   find_own_marks(store, edit lines)
   held = parts_held(store, lines.flat_map(line => line.parts() else []))
-  for line in lines {
-    if line.fact(held) is some(fact) { facts.push(fact) }
+  var doubts = List<Doubt>(), guesses = List<Fact>()
+  for line in take lines {
+    fact = line.fact(held) else continue
+    if line.doubt(held, store.aliases) is some(doubt) {
+      doubts.push(doubt)
+      guesses.push(fact)
+    } else {
+      facts.push(fact)
+    }
   }
 
+  if catalog.first_new(store, guesses) is some(at) { fail doubts[at] }
+
+  facts.append(guesses)
   facts
 }
 
@@ -243,6 +270,17 @@ fn Line.fact(self, held: Set<Text>) -> Fact? {
   }
 
   parse_parts(parts, held) catch problem { fail BadLine { number: @number, problem } }
+}
+
+fn Line.doubt(self, held: Set<Text>, aliases: Aliases) -> Doubt? {
+  // This is just for speed.
+  if held.is_empty() { return none }
+
+  parts = try @parts()
+  Doubt {
+    number: @number,
+    part: try parts.first_where(part => has_two_readings(part, held, aliases)),
+  }
 }
 
 fn parse_parts(parts: [Str], held: Set<Text>) -> Fact? {

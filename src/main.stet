@@ -131,6 +131,7 @@ fn main() -> u8 {
       store.NoStore(_) =>
         report(:refused, "there's no store in {options.folder}: make one with init")
       merging.Refusal(refusal) => report(:refused, refusal.message())
+      input.Doubt(doubt) => report(:refused, doubt.message())
       input.Problem(problem) => report(:bad_input, problem.message)
       input.BadLine(line) => report(:bad_input, "line {line.number}: {line.problem.message}")
       io.Error(error) => report(:file_error, "{error}")
