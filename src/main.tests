@@ -681,13 +681,37 @@ test "an unmerge and another command at once act as if one ran after the other" 
   })
 }
 
+fn did_not_finish(merge: Str) -> CommandResult {
+  failure(1, "the merge of {merge} didn't finish: it was undone, or the store was replaced")
+}
+
+fn expect_unfinished(merge: HostProcess) {
+  expect merge.wait_for_exit(5s) == 1 and merge.stdout() == ""
+  expect merge.stderr() == did_not_finish(`"yes" into "no"`).stderr
+}
+
+test "a running merge says that it didn't finish when a backup is restored" with scenarios {
+  with_store(() => {
+    write_file("survey", large_survey())
+    for command in ["db import survey", "backup init", "backup import survey"] {
+      expect run_command(command).exit_code == 0
+    }
+
+    restored = state_of("backup")
+    merge = launch("merge yes no --step-size 1")
+    while_store_is_held(false, restore_backup)
+    expect_unfinished(merge)
+    expect state_of("db") == restored
+  })
+}
+
 test "a running merge stops when it's undone" with scenarios {
   with_store(() => {
     expect run_command("db import -", input: large_survey()).exit_code == 0
     before = state_of("db")
     merge = launch("merge yes no --step-size 1")
     expect facts("unmerge yes") == "unmerged \"yes\" from \"no\": 152 restored, 152 withdrawn\n"
-    expect output_of(merge) == "nothing is left to merge from \"yes\" into \"no\"\n"
+    expect_unfinished(merge)
     expect state_of("db") == before
   })
 }
