@@ -350,14 +350,16 @@ test "a lookup doesn't wait for another" with scenarios {
   })
 }
 
+fn move_folder(old_path: Path, new_path: Path) {
+  main_host().edit_disk(disk => {
+    with Fs = edit disk { expect Fs.rename(:path(old_path), :path(new_path)) is :done }
+  })
+}
+
 // Moves the store aside, and puts the one in the folder backup in its place.
 fn restore_backup() {
-  main_host().edit_disk(disk => {
-    with Fs = edit disk {
-      expect Fs.rename(:path("db"), :path("aside")) is :done
-      expect Fs.rename(:path("backup"), :path("db")) is :done
-    }
-  })
+  move_folder("db", "aside")
+  move_folder("backup", "db")
 }
 
 // Restores the backup at each moment of a command, or just after it.
@@ -702,6 +704,53 @@ test "a running merge says that it didn't finish when a backup is restored" with
     while_store_is_held(false, restore_backup)
     expect_unfinished(merge)
     expect state_of("db") == restored
+  })
+}
+
+test "whenever a backup is restored, a merge is done only if nothing is under the old name"
+    with scenarios {
+  set_time_limit(120s)
+  with_duplicate(() => {
+    (history, can_finish): (List<Text>, Bool) = each(
+      ([], false),
+      (["merge libary clinic --steps 0"], false),
+      (["merge clinic libary --steps 0", "remove libary door wide"], false),
+      (["merge libary library"], true),
+      (["remove libary door wide"], true),
+    )
+    write_file("survey", rows(["libary, door, wide", "library, ramp, no", "clinic, lift, no"]))
+    for command in ["init", "import survey"] + history {
+      expect run_command("backup {command}").exit_code == 0
+    }
+
+    restored = read_file_bytes("backup/facts.root")
+    _ = facts("merge libary library --steps 0")
+    last_operation = 90
+    operation = each(1..=last_operation)
+    (outcome, restore) = sim.pause_at_file_operation(
+      operation,
+      longest_pause,
+      () => run_command("db resume"),
+      _ => restore_backup(),
+    )
+    if restore is none { return }
+
+    expect operation < last_operation  // So none was left out.
+    expect read_file_bytes("db/facts.root") == restored or outcome.stdout.contains(`"clinic"`)
+    if outcome.stdout.contains(`"libary" into "library"`) { expect can_finish }
+    if outcome.exit_code != 0 {
+      expect not can_finish and outcome == did_not_finish(`"libary" into "library"`)
+    }
+  })
+}
+
+test "a merge that finds no store, halfway through a restore, says that it didn't finish"
+    with scenarios {
+  with_store(() => {
+    expect import_text(large_survey()).exit_code == 0
+    merge = launch("merge yes no --step-size 1")
+    move_folder("db", "aside")
+    expect_unfinished(merge)
   })
 }
 

@@ -121,12 +121,13 @@ pub fn step(edit store: Store, merge: Merge, size: StepSize) -> Stage {
     }
   }
 
-  // What was found under the old name is gone, and the merge ends only when nothing is left there.
+  // What was found under the old name is gone, and the merge is over only when nothing is left
+  // there, whichever run ended it.
   claim every nodes: Nodes {
     if succeeds and nodes.match_the_file() and nodes.orders_agree(old store.trees) {
       every fact: Fact {
         if store.has(nodes, fact) and mentions(fact, merge.duplicate) {
-          result is not :finished(_) and not was_found(fact)
+          result is :unfinished(_) and not was_found(fact)
         }
       }
     }
