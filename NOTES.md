@@ -32,6 +32,7 @@
     restore set aside, however often either is run or cut short.
 17. An import never adds a fact by guessing between two readings.
 18. Importing what `find` has just printed into the same store succeeds, and adds nothing.
+19. A merge never claims to be done while facts remain under the old name.
 
 ## Other rules
 - The store also holds the name that an alias leads to, even with no facts left, since `merges` prints it.
@@ -67,8 +68,9 @@
 - `unmerge NAME` undoes the one merge that made NAME an alias, finished or not, in one change. Names that
   were merged into NAME stand for it again. A merge into an alias counts as one into the kept name that
   it printed, and asking again for a merge that already holds records nothing new.
-- A running `merge` or `resume` that's undone between two steps stops, and succeeds with "nothing is left
-  to merge from …", as when another run has finished it.
+- A running `merge` or `resume` that finds its merge gone, with no fact under the old name, succeeds with
+  "nothing is left to merge from …", whatever became of those facts. It says that it didn't finish if it finds
+  no store, or if facts are back under the old name when it lists its conflicts, even after its last step.
 - An unmerge counts as restored the facts that `find` newly shows, and as withdrawn those that it no
   longer shows. It lists no conflicts, and leaves the other lines of `merges` in their order.
 - An unmerge of a name that isn't an alias succeeds and says so. Any other is refused while another merge

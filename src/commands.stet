@@ -6,10 +6,10 @@ import ./audit
 import ./catalog
 import ./fact { Fact, Part }
 import ./input { GivenFact, GivenName, GivenPattern, Survey }
-import ./merging { Stage, StepSize }
+import ./merging { Refusal, Stage, StepSize }
 import ./names { Merge, Progress }
 import ./order
-import ./store { Store, change, create, view }
+import ./store { NoStore, Store, change, create, view, view_latest }
 import ./unmerging
 
 pub fn init(folder: Path) -> Text {
@@ -97,7 +97,13 @@ fn take_steps(folder: Path, take stage: Stage, pace: Pace) -> Text {
   var taken = 0
   while stage is :unfinished(progress) and pace.steps != taken {
     if taken > 0 { _ = tasks.sleep(pause_between_steps) }
-    stage = change(folder, (edit store) => merging.step(edit store, progress.merge, pace.step_size))
+    stage = change(
+      folder,
+      (edit store) => merging.step(edit store, progress.merge, pace.step_size),
+    ) catch NoStore(_) {
+      fail Refusal.did_not_finish(progress.merge)  // For a moment, a restore leaves no store.
+    }
+
     taken += 1
   }
 
@@ -108,12 +114,17 @@ fn take_steps(folder: Path, take stage: Stage, pace: Pace) -> Text {
   }
 }
 
+// This is a merge's last look at the store, which may have changed since its last step.
 fn conflicts_after(folder: Path, done: Merge) -> Text {
-  var rivals = ""
-  view(
-    folder,
-    store => catalog.conflicts_under(store, done.kept, fact => add_line(edit rivals, fact)),
-  )
+  rivals = view_latest(folder, store => {
+    merging.confirm_done(store, done)
+    var listed = ""
+    catalog.conflicts_under(store, done.kept, fact => add_line(edit listed, fact))
+    listed
+  }) catch NoStore(_) {
+    fail Refusal.did_not_finish(done)
+  }
+
   if rivals.is_empty() { "" } else { "these facts conflict:\n{rivals}" }
 }
 

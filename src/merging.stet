@@ -13,6 +13,7 @@ pub type Refusal =
   | merged_before(Merge)
   | busy(Merge)
   | earlier_version(Text)
+  | did_not_finish(Merge)
 
 pub fn Refusal.message(self) -> Text {
   match self {
@@ -22,6 +23,8 @@ pub fn Refusal.message(self) -> Text {
     :busy(merge) => "the merge of {merge} is unfinished: resume it first"
     :earlier_version(name) =>
       "an earlier version began the merge of \"{name}\", so it can't be undone"
+    :did_not_finish(merge) =>
+      "the merge of {merge} didn't finish: it was undone, or the store was replaced"
   }
 }
 
@@ -80,6 +83,14 @@ fn stage_of(store: Store, merge: Merge) -> Stage {
   }
 }
 
+// Fails if any fact is under the old name, or shows there through another, unfinished merge.
+pub fn confirm_done(store: Store, merge: Merge) {
+  is_gaining_facts = store.unfinished?.merge is some(other)
+    and other.kept == merge.duplicate
+    and store.uses(other.duplicate)
+  if is_gaining_facts or store.uses(merge.duplicate) { fail Refusal.did_not_finish(merge) }
+}
+
 pub type StepSize = Int where it >= 1
 
 spec fn was_found(fact: Fact) -> Bool {
@@ -93,7 +104,7 @@ spec fn was_made_by(merge: Merge, fact: Fact) -> Bool {
 }
 
 // Refiles up to `size` facts. Another run may have finished or undone the merge since the last
-// step.
+// step, or a backup may have been restored.
 pub fn step(edit store: Store, merge: Merge, size: StepSize) -> Stage {
   claim identical(store.aliases, old store.aliases)
   claim if succeeds {
@@ -133,7 +144,10 @@ pub fn step(edit store: Store, merge: Merge, size: StepSize) -> Stage {
     }
   }
 
-  :unfinished(before) = stage_of(store, merge) else return :done_before(merge)
+  :unfinished(before) = stage_of(store, merge) else {
+    confirm_done(store, merge)
+    return :done_before(merge)
+  }
 
   facts = filed_under(store, merge.duplicate, limit: size)
   origins.note_merged(edit store, merge, facts)

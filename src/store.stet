@@ -61,6 +61,15 @@ pub fn view<T: Owned, E>(path: Path, look: fn(Store) -> T fails E) -> T {
   look(Store(open_pages(folder), saved))
 }
 
+// As `view`, but it looks again if the folder was replaced meanwhile.
+pub fn view_latest<T: Owned, E>(path: Path, look: fn(Store) -> T fails E) -> T {
+  loop {
+    before = io.stat(path) else fail NoStore {}
+    seen = view(path, look)
+    if io.stat(path) is some(after) and after.is_same_file(before) { return seen }
+  }
+}
+
 // Saves all that `work` does, or nothing if it fails. So `work` must pass on any failure of the
 // store's methods, which may have released pages that the orders still use.
 pub fn change<T: Owned, E>(path: Path, work: fn(edit Store) -> T fails E) -> T {
