@@ -16,6 +16,12 @@ LONGEST_WAIT = 2
 
 # The lines for each number `i` of a survey, where `j` is another number, in no order.
 PHONES = "Building {i}\tphone\t07{j:08}\nBuilding {i}\tramp\tyes\n"
+OTHER_SHAPES = {
+    "a subject": "phone\tdesk {i}\t07{j:08}\n",
+    "a value of many properties": "Building {i}\tdesk {j}\tphone\n",
+    "facts that collapse": PHONES + "Building {i}\ttelephone\t07{j:08}\n",
+    "five facts for each building": PHONES + "".join(f"Building {{i}}\tdoor {n}\twide\n" for n in range(3)),
+}
 
 
 def facts(*arguments, given=None):
@@ -55,3 +61,7 @@ with tempfile.TemporaryDirectory() as folder:
     yardstick = time_merge("yes", "Yes", "--step-size", "1000")
     assert time_merge("phone", "telephone") <= 3 * yardstick
     assert time_merge("yes", "Yes") <= yardstick
+    for shape, lines in OTHER_SHAPES.items():
+        print(f"{shape}: ", end="")
+        make_store(lines)
+        assert time_merge("phone", "telephone") <= 3 * yardstick
