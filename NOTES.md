@@ -68,6 +68,8 @@
 - `unmerge NAME` undoes the one merge that made NAME an alias, finished or not, in one change. Names that
   were merged into NAME stand for it again. A merge into an alias counts as one into the kept name that
   it printed, and asking again for a merge that already holds records nothing new.
+- With no options, a merge sizes its steps by the clock, so that a small lookup waits about two seconds at
+  most. `--steps` without `--step-size` counts steps of 1,000 facts.
 - A running `merge` or `resume` that finds its merge gone, with no fact under the old name, succeeds with
   "nothing is left to merge from …", whatever became of those facts. It says that it didn't finish if it finds
   no store, or if facts are back under the old name when it lists its conflicts, even after its last step.

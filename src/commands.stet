@@ -1,14 +1,13 @@
 // What each command does. A command returns its output, to be printed once the store is unlocked,
 // so that someone paging through an answer doesn't hold up everyone else.
-import cli
-import tasks
 import ./audit
 import ./catalog
 import ./fact { Fact, Part }
 import ./input { GivenFact, GivenName, GivenPattern, Survey }
-import ./merging { Refusal, Stage, StepSize }
+import ./merging { Refusal, Stage }
 import ./names { Merge, Progress }
 import ./order
+import ./pacing { Pace }
 import ./store { NoStore, Store, change, create, view, view_latest }
 import ./unmerging
 
@@ -68,43 +67,26 @@ pub fn explain(folder: Path, pattern: GivenPattern) -> Text {
   "order {plan.order.name}: {(plan.prefix + ["*", "*", "*"])[..3].join(" > ")}\n"
 }
 
-pub data Pace {
-  steps: Size?,                // pause after this many steps
-  step_size: StepSize = 1000,  // facts to refile in each step
-}
-
-pub Pace is cli.Cli
-
-// A waiting command tries the lock about every millisecond, so this lets it in.
-const pause_between_steps = 2ms
-
 pub fn merge(folder: Path, duplicate: GivenName, kept: GivenName, pace: Pace) -> Text {
   stage = change(folder, (edit store) => {
     merging.begin(edit store, duplicate.settle(store), kept.settle(store))
   })
 
-  take_steps(folder, stage, pace)
+  carry_on(folder, stage, pace)
 }
 
 pub fn resume(folder: Path, pace: Pace) -> Text {
   // This is a change so that it also makes durable a last step whose run was killed.
   unfinished = change(folder, (edit store) => store.unfinished)
   progress = unfinished else return "nothing is left to merge\n"
-  take_steps(folder, :unfinished(progress), pace)
+  carry_on(folder, :unfinished(progress), pace)
 }
 
-fn take_steps(folder: Path, take stage: Stage, pace: Pace) -> Text {
-  var taken = 0
-  while stage is :unfinished(progress) and pace.steps != taken {
-    if taken > 0 { _ = tasks.sleep(pause_between_steps) }
-    stage = change(
-      folder,
-      (edit store) => merging.step(edit store, progress.merge, pace.step_size),
-    ) catch NoStore(_) {
+fn carry_on(folder: Path, take stage: Stage, pace: Pace) -> Text {
+  if stage is :unfinished(progress) {
+    stage = pacing.take_steps(folder, progress, pace) catch NoStore(_) {
       fail Refusal.did_not_finish(progress.merge)  // For a moment, a restore leaves no store.
     }
-
-    taken += 1
   }
 
   match stage {

@@ -18,6 +18,6 @@ test "whichever part a name is, its merge writes little more than a single step 
   rng.shuffle(edit numbers)
   led_by_name = each(order.Order.all)
   facts = List.filled_by(numbers.size, i => led_by_name.fact(["old", "a{i}", "b{numbers[i]}"]))
-  expect pages_written_to_merge("db", facts, Pace { steps: none })
-    <= 2 * pages_written_to_merge("twin", facts, Pace { steps: none, step_size: facts.size })
+  expect pages_written_to_merge("db", facts, Pace {})
+    <= 2 * pages_written_to_merge("twin", facts, Pace { step_size: facts.size })
 }

@@ -2,11 +2,12 @@
 import cli
 import io
 import system
-import ./commands { Pace }
+import ./commands
 import ./contents { Nodes }
 import ./fact { Part }
 import ./input { GivenName, GivenPattern }
 import ./merging
+import ./pacing { Pace }
 import ./pager
 import ./root
 import ./store

@@ -1348,3 +1348,38 @@ test "lookups get in between the steps of a long merge" with scenarios {
     expect output_of(merge).starts_with("merged")
   })
 }
+
+fn with_many_ramps(count: Size, scene: fn()) {
+  with_store(() => {
+    expect import_text(List.filled_by(count, i => "{i}\tramp\tndiyo\n").join("")).exit_code == 0
+    scene()
+  })
+}
+
+test "steps that are counted have 1,000 facts, unless a size is given" with scenarios {
+  with_many_ramps(2500, () => {
+    expect facts("merge ndiyo yes --steps 2")
+      == "still merging \"ndiyo\" into \"yes\": 2000 moved, 0 collapsed\n"
+  })
+}
+
+test "a lookup gets in after a slow step, even from behind a waiting change" with scenarios {
+  set_time_limit(120s)
+  with_many_ramps(10_001, () => {
+    _ = facts("merge ndiyo yes --steps 0")
+    is_behind_a_change = each(false, true)
+    step_time = each(1200ms, 1220ms, 1240ms)
+    during_first_step = 100
+    (_, seen) = sim.pause_at_file_operation(
+      during_first_step,
+      step_time,
+      () => facts("resume"),
+      _ => {
+        if is_behind_a_change { _ = launch("add school lift yes") }
+        facts("merges")
+      },
+    )
+
+    expect seen == "still merging \"ndiyo\" into \"yes\": 10000 moved, 0 collapsed\n"
+  })
+}

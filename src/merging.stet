@@ -94,18 +94,23 @@ pub fn confirm_done(store: Store, merge: Merge) {
 pub type StepSize = Int where it >= 1
 
 spec fn was_found(fact: Fact) -> Bool {
-  any filed_under(_, _, _) returned found { found.has(fact) }
+  any filed_under(_, _, _, _) returned found { found.has(fact) }
 }
 
 spec fn was_made_by(merge: Merge, fact: Fact) -> Bool {
-  any filed_under(_, _, _) returned found {
+  any filed_under(_, _, _, _) returned found {
     any source in found { merge.apply(source) == fact }
   }
 }
 
-// Refiles up to `size` facts. Another run may have finished or undone the merge since the last
-// step, or a backup may have been restored.
-pub fn step(edit store: Store, merge: Merge, size: StepSize) -> Stage {
+// Refiles up to `size` facts, and stops sooner once their names come to `most_bytes`. Another run
+// may have finished or undone the merge since the last step, or a backup may have been restored.
+pub fn step(
+  edit store: Store,
+  merge: Merge,
+  size: StepSize,
+  most_bytes: StepSize? = none,
+) -> Stage {
   claim identical(store.aliases, old store.aliases)
   claim if succeeds {
     match result {
@@ -149,7 +154,7 @@ pub fn step(edit store: Store, merge: Merge, size: StepSize) -> Stage {
     return :done_before(merge)
   }
 
-  facts = filed_under(store, merge.duplicate, limit: size)
+  facts = filed_under(store, merge.duplicate, size, most_bytes)
   origins.note_merged(edit store, merge, facts)
   removed = store.apply(:remove, facts)
   moved = store.apply(:add, facts.map(fact => merge.apply(fact)))
@@ -192,11 +197,18 @@ pub fn to_come(store: Store) -> Set<Fact> {
 }
 
 // The stored facts that have `name` as any of their parts. Each part leads one of the orders.
-pub fn filed_under(store: Store, name: Str, limit: StepSize? = none) -> List<Fact> {
-  var facts = Set<Fact>()
+pub fn filed_under(
+  store: Store,
+  name: Str,
+  limit: StepSize? = none,
+  most_bytes: StepSize? = none,
+) -> List<Fact> {
+  var facts = Set<Fact>(), bytes = 0
   for order in Order.all {
     store.scan(Plan { order, prefix: [name] }, fact => {
       if limit is some(most) and facts.size == most { return :stop }
+      if most_bytes is some(most) and bytes >= most { return :stop }
+      bytes += fact.subject.size + fact.property.size + fact.value.size
       facts.add(fact)
       :go_on
     })

@@ -50,6 +50,16 @@ test "in steps of any size, duplicates collapse and conflicts stay" {
   ]
 }
 
+test "a step stops at its limit of bytes, but always refiles a fact" {
+  set_up()
+  (most_bytes, refiled) = each((1, 1), (3 * "Libary".size, 1), (3 * "Libary".size + 1, 2))
+  change("db", (edit store) => {
+    _ = begin(edit store, "Libary", "Library")
+    expect step(edit store, the_merge, 9, most_bytes) is :unfinished(progress)
+      and progress.moved + progress.collapsed == refiled
+  })
+}
+
 test "a merge that looks like a mistake is refused" {
   set_up()
   change("db", (edit store) => {
