@@ -1368,7 +1368,7 @@ test "a lookup gets in after a slow step, even from behind a waiting change" wit
   with_many_ramps(10_001, () => {
     _ = facts("merge ndiyo yes --steps 0")
     is_behind_a_change = each(false, true)
-    step_time = each(1200ms, 1220ms, 1240ms)
+    step_time = each(1.4s, 6s, 7s, 8s, 9s)
     during_first_step = 100
     (_, seen) = sim.pause_at_file_operation(
       during_first_step,

@@ -18,7 +18,7 @@ pub fn take_steps(folder: Path, progress: Progress, pace: Pace) -> Stage {
   size = pace.step_size else small_step
   var stage: Stage = :unfinished(progress), taken = 0
   while stage is :unfinished(_) and pace.steps != taken {
-    if taken > 0 { _ = tasks.sleep(shortest_pause) }
+    if taken > 0 { _ = tasks.sleep(short_pause) }
     stage = change(folder, (edit store) => merging.step(edit store, progress.merge, size))
     taken += 1
   }
@@ -26,9 +26,8 @@ pub fn take_steps(folder: Path, progress: Progress, pace: Pace) -> Stage {
   stage
 }
 
-// A waiting command tries the lock about every millisecond, but after a second only every 64.
-const shortest_pause = 2ms
-const longest_pause = 100ms
+// A waiting command tries the lock about every millisecond, so this lets it in.
+const short_pause = 2ms
 
 const small_step = 1000
 const first_timed_step = 10_000
@@ -53,9 +52,10 @@ fn take_timed_steps(folder: Path, merge: Merge) -> Stage {
 
     size = next_size(size, took: Clock.monotonic() - began)
 
-    // Waiting changes go first, so that the pause is left for the lookups behind them.
+    // Waiting changes go first, so that the pause is left for the lookups behind them. It grows
+    // with their wait, since they then try the lock less often, and a miss would cost a whole step.
     view(folder, _ => {})
-    _ = tasks.sleep(((Clock.monotonic() - began) / 10).clamp(shortest_pause, longest_pause))
+    _ = tasks.sleep(short_pause + (Clock.monotonic() - began) / 50)
   }
 }
 
