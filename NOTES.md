@@ -38,7 +38,8 @@
 - The store also holds the name that an alias leads to, even with no facts left, since `merges` prints it.
   An untidy name isn't remembered once it has left the store.
 - Byte-order marks that begin any line of an import belong to its first name if the store holds that name
-  with them, and as many as can do. The rest are the files', and the name after them counts as given exactly.
+  with them. Of several such names, the one with the most marks is meant. Other marks are the files', and
+  the name after them counts as given exactly.
 - An import unquotes each quoted part once, unless the store held that exact spelling when the import
   began. What's left counts as given exactly, so it may be a stored name too.
 - A line with two readings is new unless the store showed its fact when the import began, even if another
