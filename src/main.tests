@@ -234,6 +234,16 @@ test "a cell that an earlier import stored with its quoting is mended by a merge
   })
 }
 
+test "an accepted line with two readings counts as given under the stored name" with scenarios {
+  with_store(() => {
+    (kept, place) = each(("yes", "clinic"), ("no", "market"))
+    for command in [`add school ramp '"yes"'`, `merge '"yes"' ` + kept] { _ = facts(command) }
+    expect import_text("{place}\tramp\t\"yes\"\n").stdout == "0 added, 1 already known\n"
+    _ = facts(`unmerge '"yes"'`)
+    expect facts(`tally subject -v '"yes"'`) == "1\t{place}\n1\tschool\n"
+  })
+}
+
 test "what's between the quotes may be a stored name that isn't tidy" with scenarios {
   with_store(() => {
     name = each("\u{feff}market", "\u{200b}", " cafe\u{301}", `32"  wide`)
@@ -517,6 +527,38 @@ test "a merge is paused and resumed, and reports its conflicts" with scenarios {
       == "merged \"libary\" into \"library\": 2 moved, 1 collapsed\n" + merged_conflicts
     expect facts("resume") == "nothing is left to merge\n"
     expect_merged()
+  })
+}
+
+test "tally, conflicts and explain show an unfinished merge as complete" with scenarios {
+  scenarios.run(main, autostart: false, () => {
+    expect facts("init") == "the store is ready\n"
+    survey = rows([
+      "McMillan Library, side entrance, ramp",
+      "McMillan Library, lift, broken",
+      "Macmillan, side entrance, ramp",
+      "Macmillan, lift, working",
+      "Macmillan, toilet, accessible",
+      "Stage 4, serves, Macmillan",
+      "archives, lift, working",
+      "archives, lift, none",
+      "Ward 4, lift, working",
+      "annex, ramp, no",
+    ])
+    expect import_text(survey) == CommandResult { stdout: "10 added, 0 already known\n" }
+    merge = `"Macmillan" into "McMillan Library"`
+    paused = "still merging {merge}: 1 moved, 1 collapsed\n"
+    expect facts("merge Macmillan 'McMillan Library' --steps 2 --step-size 1") == paused
+
+    expect facts("tally subject")
+      == rows(["4, McMillan Library", "2, archives", "1, Stage 4", "1, Ward 4", "1, annex"])
+    expect facts("conflicts Macmillan")
+      == rows(["McMillan Library, lift, broken", "McMillan Library, lift, working"])
+    expect facts("explain -s 'Stage 4' -v Macmillan")
+      == "order vsp: McMillan Library > Stage 4 > *\n"
+    expect run_command("db unalias Macmillan")
+      == failure(1, "the merge of {merge} is unfinished: resume it first")
+    expect facts("merges") == paused
   })
 }
 
