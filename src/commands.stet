@@ -1,14 +1,15 @@
 // What each command does. A command returns its output, to be printed once the store is unlocked,
 // so that someone paging through an answer doesn't hold up everyone else.
+import ./arguments { GivenFact, GivenName, GivenPattern }
 import ./audit
 import ./catalog
 import ./fact { Fact, Part }
-import ./input { GivenFact, GivenName, GivenPattern, Survey }
 import ./merging { Refusal, Stage }
 import ./names { Merge, Progress }
 import ./order
 import ./pacing { Pace }
 import ./store { NoStore, Store, change, create, view, view_latest }
+import ./survey { Survey }
 import ./unmerging
 
 pub fn init(folder: Path) -> Text {

@@ -2,15 +2,17 @@
 import cli
 import io
 import system
+import ./arguments { GivenName, GivenPattern }
 import ./commands
 import ./contents { Nodes }
 import ./fact { Part }
-import ./input { GivenName, GivenPattern }
 import ./merging
 import ./pacing { Pace }
 import ./pager
 import ./root
 import ./store
+import ./survey
+import ./tidying
 
 // No command has a way to write that gets around the claims on `write_page` and `commit`.
 claim never uses files except [
@@ -88,7 +90,7 @@ Known is cli.Cli {
   subject as "-s --subject NAME", property as "-p --property NAME", value as "-v --value NAME"
 }
 
-fn Known.pattern(self) -> GivenPattern { input.pattern(@subject, @property, @value) }
+fn Known.pattern(self) -> GivenPattern { arguments.pattern(@subject, @property, @value) }
 
 table Exit   | code: u8 {
   refused    | 1
@@ -101,15 +103,15 @@ fn run(folder: Path, command: Command) -> Text {
   match command {
     :init => commands.init(folder)
     :add(subject, property, value) =>
-      commands.add(folder, input.whole_fact(subject, property, value))
+      commands.add(folder, arguments.whole_fact(subject, property, value))
     :import_file(file) =>
-      commands.import_survey(folder, input.read_survey(io.reader_or_stdin(file.path())))
+      commands.import_survey(folder, survey.read(io.reader_or_stdin(file.path())))
     :remove(subject, property, value) =>
-      commands.remove(folder, input.whole_fact(subject, property, value))
+      commands.remove(folder, arguments.whole_fact(subject, property, value))
     :find(known) => commands.find(folder, known.pattern())
     :count(known) => commands.count(folder, known.pattern())
     :tally(part, known) => commands.tally(folder, known.pattern(), part)
-    :conflicts(subject) => commands.conflicts(folder, input.known_name(subject))
+    :conflicts(subject) => commands.conflicts(folder, arguments.known_name(subject))
     :explain(known) => commands.explain(folder, known.pattern())
     :merge(duplicate, kept, pace) =>
       commands.merge(folder, GivenName(duplicate), GivenName(kept), pace)
@@ -132,9 +134,9 @@ fn main() -> u8 {
       store.NoStore(_) =>
         report(:refused, "there's no store in {options.folder}: make one with init")
       merging.Refusal(refusal) => report(:refused, refusal.message())
-      input.Doubt(doubt) => report(:refused, doubt.message())
-      input.Problem(problem) => report(:bad_input, problem.message)
-      input.BadLine(line) => report(:bad_input, "line {line.number}: {line.problem.message}")
+      survey.Doubt(doubt) => report(:refused, doubt.message())
+      tidying.Problem(problem) => report(:bad_input, problem.message)
+      survey.BadLine(line) => report(:bad_input, "line {line.number}: {line.problem.message}")
       io.Error(error) => report(:file_error, "{error}")
       pager.Damage(damage) => report(:damaged, "the store is damaged: {damage.problem}")
     }

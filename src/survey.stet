@@ -1,21 +1,14 @@
-// Turns what people type into facts and patterns.
+// Reads a survey: a fact on each line, with tabs between its parts.
 //
-// What a spelling means depends on the names that the store holds. So it's taken in two stages:
-// what no store could accept is refused at once, and the rest is settled once the store is locked.
+// What a line means may depend on the names that the store holds. So it's taken in two stages: what
+// no store could accept is refused at once, and the rest is settled once the store is locked.
 import io
-import unicode
 import ./catalog
-import ./fact { Fact, Pattern }
+import ./fact { Fact }
 import ./names { Aliases }
 import ./quoting { unquote }
 import ./store { Store }
-
-pub table Problem   | message: Str {
-  blank             | "a part can't be blank"
-  control_character | "a part can't have a tab, a line break or another control character"
-  not_three_parts   | "expected a subject, a property and a value, with tabs between them"
-  not_utf8          | "the text isn't UTF-8"
-}
+import ./tidying { Problem, is_blank, is_invisible, is_tidy, name }
 
 pub data BadLine { number: Int, problem: Problem }
 
@@ -27,110 +20,12 @@ pub fn Doubt.message(self) -> Text {
   "line {@number}: {@part} could be the stored name or a quoted cell: {advice}"
 }
 
-// The soft hyphen, the zero-width space, the word joiner and the byte-order mark.
-fn is_dropped(character: Char) -> Bool {
-  character is '\u{ad}' | '\u{200b}' | '\u{2060}' | '\u{feff}'
-}
-
-fn trim(spelling: Str) -> Str {
-  unicode.trim_where(spelling, character => character.is_space() or is_dropped(character))
-}
-
-// Spellings that look the same are made the same. Case still counts.
-fn tidy(spelling: Str) -> Text {
-  trimmed = trim(spelling)
-
-  // This is just for speed.
-  if trimmed.is_ascii() and not trimmed.contains("  ") { return trimmed }
-
-  var spaced = ""
-  for character in trimmed.chars {
-    if is_dropped(character) { continue }
-    if unicode.category(character) is not :space_separator {
-      spaced.push_char(character)
-    } else if not spaced.ends_with(" ") {
-      spaced.push(' ')
-    }
-  }
-
-  unicode.nfc(spaced)
-}
-
-fn is_tidy(spelling: Str) -> Bool { trim(spelling) == spelling and tidy(spelling) == spelling }
-
-// The name that a spelling means, in a store that holds the untidy names `held`.
-fn name(spelling: Str, held: Set<Text>) -> Text {
-  claim if held.has(spelling) { succeeds and result == spelling }
-
-  if held.has(spelling) { return spelling }
-
-  tidied = tidy(spelling)
-  if tidied.is_empty() { fail Problem.blank }
-  for character in tidied.chars {
-    if character.is_unsafe_to_print() { fail Problem.control_character }
-  }
-
-  tidied
-}
-
-// A tidy spelling means itself either way, so the store isn't asked about it.
-fn untidy_names_held(store: Store, take spellings: List<Str>) -> Set<Text> {
-  spellings.retain(spelling => not is_tidy(spelling))
-  catalog.held_among(store, spellings)
-}
-
-// Such a spelling is blank, unless an earlier version stored it. None stored spaces alone.
-fn is_invisible(spelling: Str) -> Bool {
-  not unicode.trim(spelling).is_empty() and trim(spelling).is_empty()
-}
-
-pub type GivenName { spelling: Text }
-
-pub fn GivenName.new(spelling: Str) -> GivenName {
-  if not is_invisible(spelling) { _ = name(spelling, Set()) }
-  GivenName { spelling }
-}
-
-pub fn GivenName.settle(self, store: Store) -> Text {
-  name(@spelling, untidy_names_held(store, [@spelling]))
-}
-
-pub fn known_name(spelling: Text?) -> GivenName? { GivenName(try spelling) }
-
-pub data GivenFact { subject: GivenName, property: GivenName, value: GivenName }
-
-pub fn whole_fact(subject: Str, property: Str, value: Str) -> GivenFact {
-  GivenFact { subject: GivenName(subject), property: GivenName(property), value: GivenName(value) }
-}
-
-pub fn GivenFact.settle(self, store: Store) -> Fact {
-  Fact(@subject.settle(store), @property.settle(store), @value.settle(store))
-}
-
-pub data GivenPattern { subject: GivenName?, property: GivenName?, value: GivenName? }
-
-pub fn pattern(subject: Text?, property: Text?, value: Text?) -> GivenPattern {
-  GivenPattern {
-    subject: known_name(subject),
-    property: known_name(property),
-    value: known_name(value),
-  }
-}
-
-pub fn GivenPattern.settle(self, store: Store) -> Pattern {
-  Pattern {
-    subject: @subject?.settle(store),
-    property: @property?.settle(store),
-    value: @value?.settle(store),
-  }
-}
-
 // Such a part of an import's line means itself to any store.
 fn is_plain(part: Str) -> Bool { is_tidy(part) and unquote(part) is none }
 
 // Such a part is blank, unless the store holds it or what's between its quotes.
 fn is_blank_unless_held(part: Str) -> Bool {
-  if unquote(part) is some(cell) { trim(cell).is_empty() } else { is_invisible(part) }
+  if unquote(part) is some(cell) { is_blank(cell) } else { is_invisible(part) }
 }
 
 // The cell to read in a part's place, if there is one. `find` prints a stored name bare, even one
@@ -152,8 +47,9 @@ fn has_two_readings(part: Str, held: Set<Text>, aliases: Aliases) -> Bool {
 // where that makes a difference.
 fn parts_held(store: Store, take parts: List<Str>) -> Set<Text> {
   parts.retain(part => not is_plain(part))
-  cells = parts.filter_map(unquote)
-  var held = untidy_names_held(store, cells.map(cell => cell[..]))
+  var cells = parts.filter_map(unquote)
+  cells.retain(cell => not is_tidy(cell))
+  var held = catalog.held_among(store, cells.map(cell => cell[..]))
   held.add_all(catalog.held_among(store, parts))
   held
 }
@@ -163,7 +59,7 @@ pub type Survey { tidy_facts: List<Fact> = [], other_lines: List<Line> = [] }
 
 pub fn Survey.new() -> Survey { Survey {} }
 
-pub fn read_survey(take reader: io.Reader) -> Survey {
+pub fn read(take reader: io.Reader) -> Survey {
   var survey = Survey {}, number = 0, needs_store = false
 
   // `each_line` would drop a byte-order mark at the start, which may belong to a stored name.
@@ -249,7 +145,7 @@ fn Line.parts(self) -> List<Str>? {
 // Whether only the store can tell if one of its parts is blank.
 fn Line.may_have_a_blank(self) -> Bool {
   parts = @parts() else return false
-  parts.any(is_blank_unless_held) or (@is_marked() and trim(parts[0]).is_empty())
+  parts.any(is_blank_unless_held) or (@is_marked() and is_blank(parts[0]))
 }
 
 // Returns none unless the line is three tidy names, with none of them quoted.
@@ -284,7 +180,7 @@ fn Line.doubt(self, held: Set<Text>, aliases: Aliases) -> Doubt? {
 }
 
 fn parse_parts(parts: [Str], held: Set<Text>) -> Fact? {
-  if parts.all(part => not held.has(part) and trim(part).is_empty()) { return none }
+  if parts.all(part => not held.has(part) and is_blank(part)) { return none }
   [subject, property, value] = parts else fail Problem.not_three_parts
   Fact { subject: name(subject, held), property: name(property, held), value: name(value, held) }
 }
