@@ -34,13 +34,13 @@ pub fn add(edit store: Store, take facts: List<Fact>) -> Int {
 }
 
 // The position of the first of these facts that `add` would count as new.
-pub fn first_new(store: Store, facts: [Fact]) -> Int? {
+pub fn first_new(store: Store, take facts: List<Fact>) -> Int? {
   if facts.is_empty() { return none }
 
-  shown = facts.map(fact => store.aliases.resolve_fact(fact))
-  filed = Set.of(origins.found_in(store, store.tree(:spv), shown))
+  for edit fact in facts { fact = store.aliases.resolve_fact(fact) }
+  filed = Set.of(origins.found_in(store, store.tree(:spv), facts))
   to_come = merging.to_come(store)
-  shown.find_where(fact => not filed.has(fact) and not to_come.has(fact))
+  facts.find_where(fact => not filed.has(fact) and not to_come.has(fact))
 }
 
 // Returns whether the fact was there.

@@ -22,7 +22,7 @@ pub fn add(folder: Path, fact: GivenFact) -> Text {
 }
 
 pub fn import_survey(folder: Path, take survey: Survey) -> Text {
-  change(folder, (edit store) => add_all(edit store, replace(edit survey, Survey()).settle(store)))
+  change(folder, (edit store) => add_all(edit store, survey.take_facts(store)))
 }
 
 fn add_all(edit store: Store, take facts: List<Fact>) -> Text {

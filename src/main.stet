@@ -136,7 +136,7 @@ fn main() -> u8 {
       merging.Refusal(refusal) => report(:refused, refusal.message())
       survey.Doubt(doubt) => report(:refused, doubt.message())
       tidying.Problem(problem) => report(:bad_input, problem.message)
-      survey.BadLine(line) => report(:bad_input, "line {line.number}: {line.problem.message}")
+      survey.BadLine(line) => report(:bad_input, line.message())
       io.Error(error) => report(:file_error, "{error}")
       pager.Damage(damage) => report(:damaged, "the store is damaged: {damage.problem}")
     }

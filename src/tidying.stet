@@ -5,8 +5,6 @@ import unicode
 pub table Problem   | message: Str {
   blank             | "a part can't be blank"
   control_character | "a part can't have a tab, a line break or another control character"
-  not_three_parts   | "expected a subject, a property and a value, with tabs between them"
-  not_utf8          | "the text isn't UTF-8"
 }
 
 // The soft hyphen, the zero-width space, the word joiner and the byte-order mark.
@@ -21,9 +19,7 @@ fn trim(spelling: Str) -> Str {
 // Spellings that look the same are made the same. Case still counts.
 fn tidy(spelling: Str) -> Text {
   trimmed = trim(spelling)
-
-  // This is just for speed.
-  if trimmed.is_ascii() and not trimmed.contains("  ") { return trimmed }
+  if is_simple(trimmed) { return trimmed }
 
   var spaced = ""
   for character in trimmed.chars {
@@ -38,7 +34,12 @@ fn tidy(spelling: Str) -> Text {
   unicode.nfc(spaced)
 }
 
-pub fn is_tidy(spelling: Str) -> Bool { trim(spelling) == spelling and tidy(spelling) == spelling }
+// Most names have nothing to tidy inside them. Testing for that is just for speed.
+fn is_simple(trimmed: Str) -> Bool { trimmed.is_ascii() and not trimmed.contains("  ") }
+
+pub fn is_tidy(spelling: Str) -> Bool {
+  trim(spelling) == spelling and (is_simple(spelling) or tidy(spelling) == spelling)
+}
 
 pub fn is_blank(spelling: Str) -> Bool { trim(spelling).is_empty() }
 
