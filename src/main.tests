@@ -20,9 +20,17 @@ fn failure(exit_code: u8, message: Str) -> CommandResult {
   CommandResult { exit_code, stderr: "facts: {message}\n" }
 }
 
+fn with_no_store(scene: fn()) { scenarios.run(main, autostart: false, scene: scene) }
+
+fn with_empty_store(scene: fn()) {
+  with_no_store(() => {
+    expect facts("init") == "the store is ready\n"
+    scene()
+  })
+}
+
 fn with_store(scene: fn()) {
-  scenarios.run(main, autostart: false, () => {
-    _ = facts("init")
+  with_empty_store(() => {
     for fact in ["library ramp yes", "library lift no", "clinic ramp yes", "market ramp no"] {
       expect facts("add {fact}") == "1 added, 0 already known\n"
     }
@@ -71,7 +79,7 @@ test "conflicts are the properties that have several values" with scenarios {
 
 test "an import reads what find prints, and what a spreadsheet saves" with scenarios {
   with_store(() => {
-    expect run_command("db import -", input: facts("find")).stdout == "0 added, 4 already known\n"
+    expect import_text(facts("find")).stdout == "0 added, 4 already known\n"
     write_file(
       "survey",
       "\u{feff}school\tramp\t no \r\n\t\t\r\nschool\tramp\tno\r\nschool\tlift\tno",
@@ -95,7 +103,7 @@ fn each_saved_survey(place: Str) -> Text {
 }
 
 test "importing files that were joined is the same as importing each" with scenarios {
-  scenarios.run(main, autostart: false, () => {
+  with_no_store(() => {
     surveys = [each_saved_survey("school"), each_saved_survey("clinic")]
     for folder in ["db", "twin"] { _ = run_command("{folder} init") }
     for survey in surveys {
@@ -117,8 +125,7 @@ test "an import skips a row that has only a no-break space" with scenarios {
 
 test "an import with a bad line adds nothing" with scenarios {
   with_store(() => {
-    expect run_command("db import -", input: "a\tb\tc\n\na\t\tc\n")
-      == failure(2, "line 3: a part can't be blank")
+    expect import_text("a\tb\tc\n\na\t\tc\n") == failure(2, "line 3: a part can't be blank")
     expect run_command("db import survey") == failure(3, "\"survey\": no such file or folder")
     expect facts("count") == "4\n"
   })
@@ -140,8 +147,7 @@ const quoted_survey = "\u{feff}"
 fn import_text(survey: Str) -> CommandResult { run_command("db import -", input: survey) }
 
 fn with_quoted_survey(scene: fn()) {
-  scenarios.run(main, autostart: false, () => {
-    expect facts("init") == "the store is ready\n"
+  with_empty_store(() => {
     expect import_text(quoted_survey) == CommandResult { stdout: "5 added, 1 already known\n" }
     scene()
   })
@@ -188,8 +194,7 @@ fn two_readings(line: Int, part: Str) -> CommandResult {
 }
 
 test "a name in quotes doesn't capture later surveys" with scenarios {
-  scenarios.run(main, autostart: false, () => {
-    expect facts("init") == "the store is ready\n"
+  with_empty_store(() => {
     joined = rows([
       "\u{feff}Archives, ramp, yes",
       "\u{feff}\"WARD\", lift, broken",
@@ -299,7 +304,7 @@ test "two commands at once act as if one ran after the other" (
 }
 
 test "whatever fails, a store is made whole or not at all" with scenarios {
-  scenarios.run(main, autostart: false, () => check_all_or_nothing("db init", reads: ["db count"]))
+  with_no_store(() => check_all_or_nothing("db init", reads: ["db count"]))
 }
 
 test "whatever fails, a removal is whole or not at all" with scenarios {
@@ -315,6 +320,10 @@ fn large_survey() -> Text {
   List.filled_by(150, i => "primary school number {i}\tramp\tyes\n").join("")
 }
 
+fn import_large_survey() {
+  expect import_text(large_survey()) == CommandResult { stdout: "150 added, 0 already known\n" }
+}
+
 test "whatever fails, an import is whole or not at all" with scenarios {
   with_store(() => {
     write_file("survey", large_survey())
@@ -326,25 +335,32 @@ test "whatever fails, an import is whole or not at all" with scenarios {
 
 const longest_pause = 1s
 
-// Pauses a command before each of its file operations in turn, and calls `meanwhile` there.
-fn paused_at_each_operation(arguments: Str, meanwhile: concurrent fn()) -> Text {
-  last_operation = 36
-  operation = each(1..=last_operation)
-  (output, interruption) =
-    sim.pause_at_file_operation(operation, longest_pause, () => facts(arguments), _ => meanwhile())
-  if operation == last_operation { expect interruption is none }  // So none was left out.
-  output
+// Pauses a command before each of its file operations in turn, and calls `meanwhile` there. It has
+// to have fewer than `limit` of them. In the runs after its last one, `meanwhile` isn't called.
+fn paused_at_each_operation<T>(
+  command: concurrent fn() -> T,
+  meanwhile: concurrent fn(),
+  limit: Int = 36,
+) -> T {
+  operation = each(1..=limit)
+  (outcome, interruption) =
+    sim.pause_at_file_operation(operation, longest_pause, command, _ => meanwhile())
+  if operation == limit { expect interruption is none }  // So none was left out.
+  outcome
 }
 
 test "a slow lookup sees one whole state, while changes wait to reuse its pages" with scenarios {
   with_store(() => {
-    expect run_command("db import -", input: large_survey()).exit_code == 0
+    import_large_survey()
     lookup = each("find", "check")
     before = facts(lookup)
-    seen = paused_at_each_operation(lookup, () => {
-      // The first change frees the pages that the lookup's root names, and the next writes there.
-      for number in 0..2 { _ = facts("add 'primary school number {number}a' ramp yes") }
-    })
+    seen = paused_at_each_operation(
+      () => facts(lookup),
+      () => {
+        // The first change frees the pages that the lookup's root names, and the next writes there.
+        for number in 0..2 { _ = facts("add 'primary school number {number}a' ramp yes") }
+      },
+    )
 
     expect seen == before or seen == facts(lookup)
   })
@@ -352,11 +368,14 @@ test "a slow lookup sees one whole state, while changes wait to reuse its pages"
 
 test "a lookup doesn't wait for another" with scenarios {
   with_store(() => {
-    _ = paused_at_each_operation("find", () => {
-      started = Clock.monotonic()
-      expect facts("count") == "4\n"
-      expect Clock.monotonic() - started < longest_pause / 2
-    })
+    _ = paused_at_each_operation(
+      () => facts("find"),
+      () => {
+        started = Clock.monotonic()
+        expect facts("count") == "4\n"
+        expect Clock.monotonic() - started < longest_pause / 2
+      },
+    )
   })
 }
 
@@ -372,10 +391,12 @@ fn restore_backup() {
   move_folder("backup", "db")
 }
 
+fn was_restored() -> Bool { read_file_bytes("aside/facts.root") is not none }
+
 // Restores the backup at each moment of a command, or just after it.
 fn restored_during(arguments: Str) -> Text {
-  output = paused_at_each_operation(arguments, restore_backup)
-  if read_file_bytes("aside/facts.root") is none { restore_backup() }
+  output = paused_at_each_operation(() => facts(arguments), restore_backup)
+  if not was_restored() { restore_backup() }
   output
 }
 
@@ -395,7 +416,7 @@ fn state_of(folder: Str) -> List<CommandResult> {
 test "a command whose folder is replaced acts on the old store or the new one, never both"
     with scenarios {
   set_time_limit(120s)
-  scenarios.run(main, autostart: false, () => {
+  with_no_store(() => {
     for folder in ["db", "db_twin", "backup", "backup_twin"] {
       survey = large_survey().replace("primary", folder.trim_suffix("_twin"))
       for command in ["init", "import -"] {
@@ -413,7 +434,7 @@ test "a command whose folder is replaced acts on the old store or the new one, n
 
 test "a damaged page gives no answer" with scenarios {
   with_store(() => {
-    expect run_command("db import -", input: large_survey()).exit_code == 0
+    import_large_survey()
     pages = read_file_bytes("db/facts.pages") else panic("init makes this file")
     write_file("db/facts.pages", pages.replace("number 0", "number O"))
     expect run_command(each("db find", "db check", "db add a b c"))
@@ -425,7 +446,7 @@ type Mishap = flipped_bit | zeroed | misplaced
 
 test "whichever page is damaged, check says so, and a lookup is right or says so" with scenarios {
   with_store(() => {
-    expect run_command("db import -", input: large_survey()).exit_code == 0
+    import_large_survey()
     lookups = ["find", "find -p ramp", "find -v yes", "count -s library"]
     answers = lookups.map(lookup => facts(lookup))
 
@@ -458,34 +479,32 @@ test "check reports a file that has lost only free pages, since a change would r
   })
 }
 
-const every_command: List<Text> = [
+const every_change: List<Text> = [
   "init",
   "add a b c",
-  "import -",
+  "import survey",
   "remove a b c",
-  "find",
-  "count",
-  "tally value",
-  "conflicts",
-  "explain",
   "merge clinic library",
   "resume",
-  "merges",
   "unmerge a",
   "unalias a",
-  "check",
+]
+
+const every_lookup: List<Text> = [
+  "find", "count", "tally value", "conflicts", "explain", "merges", "check",
 ]
 
 test "every command reports a file that was deleted, and doesn't make a new one" with scenarios {
   with_store(() => {
     // A few facts fit in the root, and leave the file of pages empty.
-    expect run_command("db import -", input: each("", large_survey())).exit_code == 0
+    expect import_text(each("", large_survey())).exit_code == 0
     (path, problem) = each(
       ("db/facts.pages", "the file of pages is missing"),
       ("db/facts.root", "the root file is missing"),
     )
     main_host().edit_disk(disk => { _ = disk.files.swap_remove(path) })
-    for command in every_command {
+    write_file("survey", "")
+    for command in every_change + every_lookup {
       expect run_command("db {command}") == failure(4, "the store is damaged: {problem}")
     }
 
@@ -531,8 +550,7 @@ test "a merge is paused and resumed, and reports its conflicts" with scenarios {
 }
 
 test "tally, conflicts and explain show an unfinished merge as complete" with scenarios {
-  scenarios.run(main, autostart: false, () => {
-    expect facts("init") == "the store is ready\n"
+  with_empty_store(() => {
     survey = rows([
       "McMillan Library, side entrance, ramp",
       "McMillan Library, lift, broken",
@@ -639,8 +657,7 @@ test "a command between a merge's steps sees it as whole" (other: BesideMerge) w
 fn rows(lines: [Str]) -> Text { lines.map(line => line.replace(", ", "\t") + "\n").join("") }
 
 test "a wrong merge is undone, and the work since is kept" with scenarios {
-  scenarios.run(main, autostart: false, () => {
-    expect facts("init") == "the store is ready\n"
+  with_empty_store(() => {
     write_file("survey", rows([
       "Kisumu PO, toilet, accessible",
       "Kisumu Post Office, ramp, yes",
@@ -704,7 +721,7 @@ test "an unfinished merge is undone, leaves nothing to resume, and can be made a
 test "whatever fails, an unmerge is whole or not at all" with scenarios {
   set_time_limit(120s)
   with_store(() => {
-    expect run_command("db import -", input: large_survey()).exit_code == 0
+    import_large_survey()
     _ = facts("merge yes no --step-size 100 --steps {each(1, 2)}")
     check_all_or_nothing("db unmerge yes", reads: ["db find", "db merges", "db check"])
   })
@@ -767,17 +784,9 @@ test "whenever a backup is restored, a merge is done only if nothing is under th
 
     restored = read_file_bytes("backup/facts.root")
     _ = facts("merge libary library --steps 0")
-    last_operation = 90
-    operation = each(1..=last_operation)
-    (outcome, restore) = sim.pause_at_file_operation(
-      operation,
-      longest_pause,
-      () => run_command("db resume"),
-      _ => restore_backup(),
-    )
-    if restore is none { return }
+    outcome = paused_at_each_operation(() => run_command("db resume"), restore_backup, limit: 90)
+    if not was_restored() { return }
 
-    expect operation < last_operation  // So none was left out.
     expect read_file_bytes("db/facts.root") == restored or outcome.stdout.contains(`"clinic"`)
     if outcome.stdout.contains(`"libary" into "library"`) { expect can_finish }
     if outcome.exit_code != 0 {
@@ -789,7 +798,7 @@ test "whenever a backup is restored, a merge is done only if nothing is under th
 test "a merge that finds no store, halfway through a restore, says that it didn't finish"
     with scenarios {
   with_store(() => {
-    expect import_text(large_survey()).exit_code == 0
+    import_large_survey()
     merge = launch("merge yes no --step-size 1")
     move_folder("db", "aside")
     expect_unfinished(merge)
@@ -798,7 +807,7 @@ test "a merge that finds no store, halfway through a restore, says that it didn'
 
 test "a running merge stops when it's undone" with scenarios {
   with_store(() => {
-    expect run_command("db import -", input: large_survey()).exit_code == 0
+    import_large_survey()
     before = state_of("db")
     merge = launch("merge yes no --step-size 1")
     expect facts("unmerge yes") == "unmerged \"yes\" from \"no\": 152 restored, 152 withdrawn\n"
@@ -912,7 +921,7 @@ const commands_with_names: List<Text> = [
 ]
 
 test "every command trims and normalizes each of its names" with scenarios {
-  scenarios.run(main, autostart: false, () => {
+  with_no_store(() => {
     write_file("survey", "café\tcafé\tcafé\ncafé\tcafé\tno\nmarket\tsells\tthé\n")
     for folder in ["db", "twin"] {
       for command in ["init", "import survey", "merge thé no"] {
@@ -1026,7 +1035,7 @@ fn effect_of(command: Str, folder: Str, name: Str, holder: Holder) -> List<Text>
 test "however a stored name is spelled, every command treats it as it would a plain one"
     with scenarios {
   set_time_limit(120s)
-  scenarios.run(main, autostart: false, () => {
+  with_no_store(() => {
     name = each("\u{feff}market", "\u{feff}", "\u{200b}", "-City\u{a0} Ha\u{ad}ll", " cafe\u{301}")
     holder = each(Holder.all)
     command = each(ways_to_give)
@@ -1036,7 +1045,7 @@ test "however a stored name is spelled, every command treats it as it would a pl
 
 test "a stored name that looks quoted is quoted again in a new fact, whatever holds it"
     with scenarios {
-  scenarios.run(main, autostart: false, () => {
+  with_no_store(() => {
     name = each(`"market"`, `"32"""`, `""`, `" "`, `"a  b"`, "\u{feff}\"market\"")
     holder = each(Holder.all)
     for folder in ["db", "twin"] { hold_name(folder, name, holder) }
@@ -1144,7 +1153,7 @@ test "a file's own byte-order mark doesn't hide the stored name after it" with s
 test "the marks that begin any line are dropped, but for those that a stored name has"
     with scenarios {
   set_time_limit(120s)
-  scenarios.run(main, autostart: false, () => {
+  with_no_store(() => {
     (part, unmarked) = each(("ward", "ward"), (`"ward, 4"`, "ward, 4"))
     (stored_marks, given_marks) = (each(1, 2), each(0..=3))
     stored = "\u{feff}".repeat(stored_marks) + part
@@ -1178,7 +1187,7 @@ test "only the parts that are spelled exactly as they're stored are left untidie
 test "bad input is refused at its first bad line, and before the store is opened if it can be"
     with scenarios {
   with_store(() => {
-    expect run_command("db import -", input: "a\tb\tc\na\t\u{feff}\tc\na\tb\n")
+    expect import_text("a\tb\tc\na\t\u{feff}\tc\na\tb\n")
       == failure(2, "line 2: a part can't be blank")
     expect run_command("bd import -", input: "a \tb\tc\na\t\tc\n")
       == failure(2, "line 2: a part can't be blank")
@@ -1204,9 +1213,8 @@ const pasted_survey = "City Hall\tlift\tworking\nCity\u{a0}Hall\tlift\tbroken\n\
   + "Mu\u{200b}\u{303}rang'a Market\televator\tnone\nMũrang'a  Market\tlift\tnone\n"
 
 fn with_pasted_survey(scene: fn()) {
-  scenarios.run(main, autostart: false, () => {
-    expect facts("init") == "the store is ready\n"
-    expect run_command("db import -", input: pasted_survey).stdout == "11 added, 1 already known\n"
+  with_empty_store(() => {
+    expect import_text(pasted_survey).stdout == "11 added, 1 already known\n"
     scene()
   })
 }
@@ -1252,7 +1260,7 @@ fn random_survey(seed: u64) -> Text {
 test "a merge lists each conflict that it made, with the kept name's others and no more" (seed: u64)
     with scenarios {
   set_time_limit(120s)
-  scenarios.run(main, autostart: false, () => {
+  with_no_store(() => {
     write_file("survey", random_survey(seed))
     for command in ["init", "import survey"] { _ = facts(command) }
     before = facts("conflicts")
@@ -1306,21 +1314,10 @@ test "a lookup doesn't overtake an add that's waiting" with scenarios {
 
 test "every kind of lookup waits behind every kind of change, until that's killed" with scenarios {
   with_store(() => {
-    changes: List<Text> = [
-      "init",
-      "add a b c",
-      "import survey",
-      "remove a b c",
-      "merge clinic library",
-      "resume",
-      "unmerge a",
-      "unalias a",
-    ]
-    lookups = every_command.filter(command => not changes.has(command) and command != "import -")
     write_file("survey", "")
     while_store_is_held(true, () => {
-      change = launch(each(changes))
-      behind = lookups.map(lookup => launch(lookup))
+      change = launch(each(every_change))
+      behind = every_lookup.map(lookup => launch(lookup))
       expect behind.all(lookup => lookup.exit_code() is none)
       change.signal(:kill)
       for lookup in behind { expect lookup.wait_for_exit(50ms) == 0 }
@@ -1360,13 +1357,16 @@ test "in any crowd, a lookup sees each change that was waiting when it started" 
 
 test "wherever a lookup has stalled, it doesn't let later ones overtake a change" with scenarios {
   with_store(() => while_store_is_held(true, () => {
-    _ = paused_at_each_operation("find", () => {
-      change = launch("add school ramp yes")
-      lookup = launch("count")
-      expect lookup.exit_code() is none
-      change.signal(:kill)
-      expect output_of(lookup) == "4\n"
-    })
+    _ = paused_at_each_operation(
+      () => facts("find"),
+      () => {
+        change = launch("add school ramp yes")
+        lookup = launch("count")
+        expect lookup.exit_code() is none
+        change.signal(:kill)
+        expect output_of(lookup) == "4\n"
+      },
+    )
   }))
 }
 
@@ -1383,8 +1383,7 @@ test "a lookup doesn't wait behind a change that came after it" with scenarios {
 
 test "lookups get in between the steps of a long merge" with scenarios {
   with_store(() => {
-    write_file("survey", large_survey())
-    _ = facts("import survey")
+    import_large_survey()
     merge = launch("merge yes no --step-size 1")
     for _ in 0..5 { expect facts("merges").starts_with("still merging") }
     expect output_of(merge).starts_with("merged")
@@ -1411,6 +1410,9 @@ test "a lookup gets in after a slow step, even from behind a waiting change" wit
     _ = facts("merge ndiyo yes --steps 0")
     is_behind_a_change = each(false, true)
     step_time = each(1.4s, 6s, 7s, 8s, 9s)
+
+    // Any file operation of that step would do. `resume` takes under 40 to begin it, and refiling
+    // its 10,000 facts takes hundreds. A pause outside it would show another number moved.
     during_first_step = 100
     (_, seen) = sim.pause_at_file_operation(
       during_first_step,
