@@ -5,39 +5,16 @@ import sim
 import tasks
 import server/scenarios {
   CommandResult, HostProcess, check_all_or_nothing, check_concurrent, main_host, power_loss,
-  read_file_bytes, run_command, start_command, write_file,
+  read_file_bytes, run_command, write_file,
 }
 import ./fact { Fact }
-
-// Runs a command that has to succeed, on the store in db.
-fn facts(arguments: Str) -> Text {
-  outcome = run_command("db {arguments}")
-  expect outcome.stderr == "" and outcome.exit_code == 0
-  outcome.stdout
+import ./end_to_end/helpers {
+  every_change, every_lookup, facts, failure, import_large_survey, import_text, large_survey,
+  launch, longest_pause, output_of, paused_at_each_operation, rows, state_of, store_as_spelled,
+  while_store_is_held, with_empty_store, with_store,
 }
 
-fn failure(exit_code: u8, message: Str) -> CommandResult {
-  CommandResult { exit_code, stderr: "facts: {message}\n" }
-}
-
-fn with_no_store(scene: fn()) { scenarios.run(main, autostart: false, scene: scene) }
-
-fn with_empty_store(scene: fn()) {
-  with_no_store(() => {
-    expect facts("init") == "the store is ready\n"
-    scene()
-  })
-}
-
-fn with_store(scene: fn()) {
-  with_empty_store(() => {
-    for fact in ["library ramp yes", "library lift no", "clinic ramp yes", "market ramp no"] {
-      expect facts("add {fact}") == "1 added, 0 already known\n"
-    }
-
-    scene()
-  })
-}
+pub fn with_no_store(scene: fn()) { scenarios.run(main, autostart: false, scene: scene) }
 
 test "any parts find their facts and counts" with scenarios {
   with_store(() => {
@@ -143,8 +120,6 @@ const quoted_survey = "\u{feff}"
   ]
     .map(row => row.replace("|", "\t") + "\r\n")
     .join("")
-
-fn import_text(survey: Str) -> CommandResult { run_command("db import -", input: survey) }
 
 fn with_quoted_survey(scene: fn()) {
   with_empty_store(() => {
@@ -315,15 +290,6 @@ test "whatever fails, a removal is whole or not at all" with scenarios {
   })
 }
 
-// Enough facts for several pages in each order.
-fn large_survey() -> Text {
-  List.filled_by(150, i => "primary school number {i}\tramp\tyes\n").join("")
-}
-
-fn import_large_survey() {
-  expect import_text(large_survey()) == CommandResult { stdout: "150 added, 0 already known\n" }
-}
-
 test "whatever fails, an import is whole or not at all" with scenarios {
   with_store(() => {
     write_file("survey", large_survey())
@@ -331,22 +297,6 @@ test "whatever fails, an import is whole or not at all" with scenarios {
       "db find", "db find -p ramp", "db find -v yes",
     ])
   })
-}
-
-const longest_pause = 1s
-
-// Pauses a command before each of its file operations in turn, and calls `meanwhile` there. It has
-// to have fewer than `limit` of them. In the runs after its last one, `meanwhile` isn't called.
-fn paused_at_each_operation<T>(
-  command: concurrent fn() -> T,
-  meanwhile: concurrent fn(),
-  limit: Int = 36,
-) -> T {
-  operation = each(1..=limit)
-  (outcome, interruption) =
-    sim.pause_at_file_operation(operation, longest_pause, command, _ => meanwhile())
-  if operation == limit { expect interruption is none }  // So none was left out.
-  outcome
 }
 
 test "a slow lookup sees one whole state, while changes wait to reuse its pages" with scenarios {
@@ -407,10 +357,6 @@ test "a backup that's restored during an import stays whole" with scenarios {
     _ = restored_during("import survey")
     expect facts("find -s museum") == "museum\tlift\tyes\n"
   })
-}
-
-fn state_of(folder: Str) -> List<CommandResult> {
-  ["find", "merges", "check"].map(lookup => run_command("{folder} {lookup}"))
 }
 
 test "a command whose folder is replaced acts on the old store or the new one, never both"
@@ -478,21 +424,6 @@ test "check reports a file that has lost only free pages, since a change would r
       == failure(4, "the store is damaged: the file of pages is cut short")
   })
 }
-
-const every_change: List<Text> = [
-  "init",
-  "add a b c",
-  "import survey",
-  "remove a b c",
-  "merge clinic library",
-  "resume",
-  "unmerge a",
-  "unalias a",
-]
-
-const every_lookup: List<Text> = [
-  "find", "count", "tally value", "conflicts", "explain", "merges", "check",
-]
 
 test "every command reports a file that was deleted, and doesn't make a new one" with scenarios {
   with_store(() => {
@@ -653,8 +584,6 @@ test "a command between a merge's steps sees it as whole" (other: BesideMerge) w
     expect_merged()
   })
 }
-
-fn rows(lines: [Str]) -> Text { lines.map(line => line.replace(", ", "\t") + "\n").join("") }
 
 test "a wrong merge is undone, and the work since is kept" with scenarios {
   with_empty_store(() => {
@@ -945,13 +874,6 @@ test "every command refuses a name that no fact could have" with scenarios {
       expect run_command("db {command.replace("café", "' '").replace("thé", "' '")}")
         == failure(2, "a part can't be blank")
     }
-  })
-}
-
-// Files facts just as they're spelled, as an earlier version with other rules for names did.
-fn store_as_spelled(folder: Str, rows: [Fact]) {
-  _ = main_host().run_function(() => {
-    store.change("./{folder}", (edit stored) => stored.apply(:add, rows))
   })
 }
 
@@ -1285,24 +1207,6 @@ test "a merge lists each conflict that it made, with the kept name's others and 
 }
 
 fn subject_and_property(line: Str) -> List<Str> { copy line.split('\t').list()[..2] }
-
-// Holds the store as a slow lookup does, or if the lock isn't shared, as a copy under flock does.
-fn while_store_is_held(shared: Bool, scene: fn()) {
-  _lock = main_host().run_function(() => io.lock("db/", shared: shared))
-  scene()
-}
-
-// Starts a command, and gives it time to end or to begin waiting.
-fn launch(arguments: Str) -> HostProcess {
-  process = start_command("db {arguments}")
-  sim.sleep(50ms)
-  process
-}
-
-fn output_of(process: HostProcess) -> Text {
-  expect process.wait_for_exit(5s) == 0
-  process.stdout()
-}
 
 test "a lookup doesn't overtake an add that's waiting" with scenarios {
   with_store(() => {
