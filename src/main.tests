@@ -7,12 +7,12 @@ import server/scenarios {
   CommandResult, HostProcess, check_all_or_nothing, check_concurrent, main_host, power_loss,
   read_file_bytes, run_command, write_file,
 }
-import ./fact { Fact }
 import ./end_to_end/helpers {
   every_change, every_lookup, facts, failure, import_large_survey, import_text, large_survey,
-  launch, longest_pause, output_of, paused_at_each_operation, rows, state_of, store_as_spelled,
-  while_store_is_held, with_empty_store, with_store,
+  launch, longest_pause, output_of, paused_at_each_operation, rows, state_of, while_store_is_held,
+  with_empty_store, with_store,
 }
+import ./end_to_end/spellings { with_pasted_survey }
 
 pub fn with_no_store(scene: fn()) { scenarios.run(main, autostart: false, scene: scene) }
 
@@ -51,205 +51,6 @@ test "conflicts are the properties that have several values" with scenarios {
     at_market = "market\tramp\tno\nmarket\tramp\tsteep\nmarket\tramp\tyes\n"
     expect facts("conflicts market") == at_market
     expect facts("conflicts") == "library\tramp\tno\nlibrary\tramp\tyes\n{at_market}"
-  })
-}
-
-test "an import reads what find prints, and what a spreadsheet saves" with scenarios {
-  with_store(() => {
-    expect import_text(facts("find")).stdout == "0 added, 4 already known\n"
-    write_file(
-      "survey",
-      "\u{feff}school\tramp\t no \r\n\t\t\r\nschool\tramp\tno\r\nschool\tlift\tno",
-    )
-    expect facts("import survey") == "2 added, 1 already known\n"
-    expect facts("find -s school") == "school\tlift\tno\nschool\tramp\tno\n"
-  })
-}
-
-test "two surveys that were joined into one file name the same place" with scenarios {
-  with_store(() => {
-    write_file("survey", "\u{feff}school\tramp\tyes\r\n\u{feff}school\tramp\tno\r\n")
-    _ = facts("import survey")
-    expect facts("conflicts school") == "school\tramp\tno\nschool\tramp\tyes\n"
-  })
-}
-
-fn each_saved_survey(place: Str) -> Text {
-  mark = each("", "\u{feff}")
-  mark + each("", "\t\t\r\n", "PLACE\tramp\tyes\n", " PLACE\tlift\tno\r\n").replace("PLACE", place)
-}
-
-test "importing files that were joined is the same as importing each" with scenarios {
-  with_no_store(() => {
-    surveys = [each_saved_survey("school"), each_saved_survey("clinic")]
-    for folder in ["db", "twin"] { _ = run_command("{folder} init") }
-    for survey in surveys {
-      expect run_command("twin import -", input: survey).exit_code == 0
-    }
-
-    write_file("joined", surveys.join("").repeat(2))
-    _ = facts("import joined")
-    expect state_of("db") == state_of("twin")
-  })
-}
-
-test "an import skips a row that has only a no-break space" with scenarios {
-  with_store(() => {
-    write_file("survey", "school\tramp\tyes\n\u{a0}\t\t\n")
-    expect facts("import survey") == "1 added, 0 already known\n"
-  })
-}
-
-test "an import with a bad line adds nothing" with scenarios {
-  with_store(() => {
-    expect import_text("a\tb\tc\n\na\t\tc\n") == failure(2, "line 3: a part can't be blank")
-    expect run_command("db import survey") == failure(3, "\"survey\": no such file or folder")
-    expect facts("count") == "4\n"
-  })
-}
-
-const quoted_survey = "\u{feff}"
-  + [
-    `"Kenyatta Hospital, Ward 4"|door width|"32"""`,
-    `Kenyatta Hospital, Ward 4|door width|32"`,
-    `"St Mary's ""Annex"""|"ramp"|" yes "`,
-    `""|""|""`,
-    `City Hall|sign|"Exit" or "Toka"`,
-    `City Hall|lift|"broken`,
-    `City Hall|sign|"""Karibu"""`,
-  ]
-    .map(row => row.replace("|", "\t") + "\r\n")
-    .join("")
-
-fn with_quoted_survey(scene: fn()) {
-  with_empty_store(() => {
-    expect import_text(quoted_survey) == CommandResult { stdout: "5 added, 1 already known\n" }
-    scene()
-  })
-}
-
-test "an import takes off a spreadsheet's quoting, and the command line doesn't" with scenarios {
-  with_quoted_survey(() => {
-    expect facts("find")
-      == "City Hall\tlift\t\"broken\nCity Hall\tsign\t\"Exit\" or \"Toka\"\n"
-        + "City Hall\tsign\t\"Karibu\"\nKenyatta Hospital, Ward 4\tdoor width\t32\"\n"
-        + "St Mary's \"Annex\"\tramp\tyes\n"
-    expect facts(`add 'City Hall' sign '"Karibu"'`) == "0 added, 1 already known\n"
-    expect facts(`count -v '32"'`) == "1\n" and facts(`count -v '"yes"'`) == "0\n"
-  })
-}
-
-test "quotes don't make a bad line good, and its import adds nothing" with scenarios {
-  with_quoted_survey(() => {
-    not_three = "expected a subject, a property and a value, with tabs between them"
-    (value, message) = each(
-      (`" "`, "line 2: a part can't be blank"),
-      (`""`, "line 2: a part can't be blank"),
-      ("\"ring\tthe bell\"", "line 2: {not_three}"),
-      ("\"ring\nthe bell\"", "line 3: {not_three}"),
-      ("\"a\rb\"", "line 2: a part can't have a tab, a line break or another control character"),
-    )
-    expect import_text("Archives\ttoilet\tyes\nArchives\tnote\t{value}\n") == failure(2, message)
-    expect facts("count") == "5\n"
-  })
-}
-
-test "a printed name that looks quoted is the same name when it's imported" with scenarios {
-  with_quoted_survey(() => {
-    before = state_of("db")
-    expect import_text(facts("find")).stdout == "0 added, 5 already known\n"
-    expect import_text(quoted_survey).stdout == "0 added, 6 already known\n"
-    expect state_of("db") == before
-  })
-}
-
-fn two_readings(line: Int, part: Str) -> CommandResult {
-  advice = "merge the two names, or correct the cell"
-  failure(1, "line {line}: {part} could be the stored name or a quoted cell: {advice}")
-}
-
-test "a name in quotes doesn't capture later surveys" with scenarios {
-  with_empty_store(() => {
-    joined = rows([
-      "\u{feff}Archives, ramp, yes",
-      "\u{feff}\"WARD\", lift, broken",
-      `"WARD", lift, working`,
-      "\u{feff}" + `"", "", ""`,
-      "\u{feff}\u{feff}" + `"City Hall", "ramp", """yes"""`,
-      `City Hall, note, """"""`,
-    ])
-    expect import_text(joined.replace("WARD", "Ward 4, East").replace("\n", "\r\n")).stdout
-      == "5 added, 0 already known\n"
-
-    market = rows(["Market, toilet, yes", `"Market", "ramp", "yes"`])
-    expect import_text(market) == two_readings(2, `"yes"`)
-    expect import_text(rows([`Library, ramp, ""`])) == two_readings(1, `""`)
-    expect import_text(facts("find") + rows([`School, ramp, """yes"""`])).stdout
-      == "1 added, 5 already known\n"
-
-    expect facts(`merge '"yes"' yes`) == "merged \"\"yes\"\" into \"yes\": 2 moved, 0 collapsed\n"
-    expect import_text(market).stdout == "2 added, 0 already known\n"
-    expect facts("find")
-      == rows([
-        "Archives, ramp, yes",
-        `City Hall, note, ""`,
-        "City Hall, ramp, yes",
-        "Market, ramp, yes",
-        "Market, toilet, yes",
-        "School, ramp, yes",
-      ]) + "Ward 4, East\tlift\tbroken\nWard 4, East\tlift\tworking\n"
-  })
-}
-
-test "a cell that an earlier import stored with its quoting is mended by a merge" with scenarios {
-  with_store(() => {
-    store_as_spelled("db", [Fact("clinic", "door", `"32"""`)])
-    survey = rows([`market, door, "32"""`, `library, door, "32"""`])
-    expect import_text(survey) == two_readings(1, `"32"""`)
-
-    _ = facts(`add school door '32"'`)
-    _ = facts(`merge '"32"""' '32"'`)
-    _ = import_text(survey)
-    expect facts("tally value -p door") == "4\t32\"\n"
-  })
-}
-
-test "an accepted line with two readings counts as given under the stored name" with scenarios {
-  with_store(() => {
-    (kept, place) = each(("yes", "clinic"), ("no", "market"))
-    for command in [`add school ramp '"yes"'`, `merge '"yes"' ` + kept] { _ = facts(command) }
-    expect import_text("{place}\tramp\t\"yes\"\n").stdout == "0 added, 1 already known\n"
-    _ = facts(`unmerge '"yes"'`)
-    expect facts(`tally subject -v '"yes"'`) == "1\t{place}\n1\tschool\n"
-  })
-}
-
-test "what's between the quotes may be a stored name that isn't tidy" with scenarios {
-  with_store(() => {
-    name = each("\u{feff}market", "\u{200b}", " cafe\u{301}", `32"  wide`)
-    store_as_spelled("db", [Fact(name, name, name)])
-    cell = `"` + name.replace(`"`, `""`) + `"`
-    expect import_text("{each("", "\u{feff}")}{cell}\t{cell}\t{cell}\r\n").stdout
-      == "0 added, 1 already known\n"
-  })
-}
-
-test "a byte-order mark may come before an opening quote, but only at the start of a line"
-    with scenarios {
-  with_store(() => {
-    _ = import_text(
-      "\u{feff}\"a\"\tdoor\t \"wide\"\n\u{feff}\"b\"\tdoor\t\"wide\"\nc\tdoor\t\u{feff}\"wide\""
-    )
-    expect facts("find -p door") == "a\tdoor\t\"wide\"\nc\tdoor\t\"wide\"\nb\tdoor\twide\n"
-  })
-}
-
-test "a joined survey that begins with a quoted place doesn't split it in two" with scenarios {
-  with_store(() => {
-    first = "\u{feff}\"Ward 4, East\"\tlift\tworking\r\n"
-    _ = import_text(first + first.replace("working", "broken"))
-    expect facts(each("find -s 'Ward 4, East'", "conflicts"))
-      == "Ward 4, East\tlift\tbroken\nWard 4, East\tlift\tworking\n"
   })
 }
 
@@ -827,329 +628,6 @@ test "in an earlier version's store, only the new merges can be undone" with sce
 
     expect facts("unmerge {freed}") == "unmerged \"{freed}\" from \"c\": 1 restored, 1 withdrawn\n"
     expect facts("check") == "ok: all three orders hold the same 6 facts\n"
-  })
-}
-
-// Every place where a command takes a name. "café" is in facts, and "thé" is an alias.
-const commands_with_names: List<Text> = [
-  "add café a b",
-  "add a café b",
-  "add a b café",
-  "remove café café café",
-  "find -s café",
-  "find -p café",
-  "find -v café",
-  "count -s café",
-  "tally value -p café",
-  "conflicts café",
-  "explain -v café",
-  "merge café market",
-  "merge market café",
-  "unmerge thé",
-  "unalias thé",
-]
-
-test "every command trims and normalizes each of its names" with scenarios {
-  with_no_store(() => {
-    write_file("survey", "café\tcafé\tcafé\ncafé\tcafé\tno\nmarket\tsells\tthé\n")
-    for folder in ["db", "twin"] {
-      for command in ["init", "import survey", "merge thé no"] {
-        expect run_command("{folder} {command}").exit_code == 0
-      }
-    }
-
-    command = each(commands_with_names)
-    hidden = each("", "\u{200b}")
-    untidy = command
-      .replace("café", "' cafe{hidden}\u{301}\u{a0}'")
-      .replace("thé", "' the{hidden}\u{301} '")
-    expect facts(untidy) == run_command("twin {command}").stdout
-    for lookup in ["find", "merges"] { expect facts(lookup) == run_command("twin {lookup}").stdout }
-  })
-}
-
-test "every command refuses a name that no fact could have" with scenarios {
-  with_store(() => {
-    for command in commands_with_names {
-      expect run_command("db {command.replace("café", "' '").replace("thé", "' '")}")
-        == failure(2, "a part can't be blank")
-    }
-  })
-}
-
-const marked_row = "\u{feff}library\tlift\tyes\n"
-
-fn with_marked_name(scene: fn()) {
-  with_store(() => {
-    store_as_spelled("db", [Fact("\u{feff}library", "lift", "yes")])
-    scene()
-  })
-}
-
-test "a name that was stored with a byte-order mark can be found, removed and merged"
-    with scenarios {
-  with_marked_name(() => {
-    (command, output) = each(
-      ("find -s \u{feff}library", marked_row),
-      ("remove \u{feff}library lift yes", "1 removed\n"),
-      (
-        "merge \u{feff}library library",
-        "merged \"\u{feff}library\" into \"library\": 1 moved, 0 collapsed\n" + merged_conflicts,
-      ),
-    )
-    expect facts(command) == output
-  })
-}
-
-// The one thing that keeps a name in a store.
-type Holder = subject | property | value | alias | kept_name
-
-fn hold_name(folder: Str, name: Str, holder: Holder) {
-  _ = run_command("{folder} init")
-  held = match holder {
-    :property => Fact("market", name, "no")
-    :value => Fact("market", "ramp", name)
-    :subject | :alias | :kept_name => Fact(name, "ramp", "no")
-  }
-
-  rival = Fact { ..held, value: "steep" }
-  store_as_spelled(folder, [held, rival, Fact("market", "ramp", "yes"), Fact("soko", "ramp", "no")])
-  then: List<Text> = match holder {
-    :subject | :property | :value => []
-    :alias => ["merge -- '{name}' soko"]
-    :kept_name => ["merge -- soko '{name}'", "remove soko ramp no", "remove soko ramp steep"]
-  }
-
-  for command in then { expect run_command("{folder} {command}").exit_code == 0 }
-}
-
-// Every way to give a name. An import is given a line of just that name, and what `find` printed.
-const ways_to_give: List<Text> = [
-  "find --subject=NAME",
-  "find --property=NAME",
-  "find --value=NAME",
-  "count --subject=NAME",
-  "tally value --property=NAME",
-  "conflicts -- NAME",
-  "explain --value=NAME",
-  "add -- NAME NAME NAME",
-  "import -",
-  "remove -- NAME ramp no",
-  "remove -- market NAME no",
-  "remove -- market ramp NAME",
-  "merge -- NAME market",
-  "merge -- market NAME",
-  "unmerge -- NAME",
-  "unalias -- NAME",
-]
-
-// What a command prints, and the state that it leaves, as sorted lines with NAME for the name.
-fn effect_of(command: Str, folder: Str, name: Str, holder: Holder) -> List<Text> {
-  hold_name(folder, name, holder)
-  survey = "{name}\t{name}\t{name}\r\n" + run_command("{folder} find").stdout
-  outcome = run_command("{folder} {command.replace("NAME", "'{name}'")}", input: survey)
-  ([outcome] + state_of(folder)).map(printed => {
-    text = "{printed.exit_code}\n{printed.stdout}{printed.stderr}".replace(name, "NAME")
-    text.lines().sorted().join("\n")
-  })
-}
-
-test "however a stored name is spelled, every command treats it as it would a plain one"
-    with scenarios {
-  set_time_limit(120s)
-  with_no_store(() => {
-    name = each("\u{feff}market", "\u{feff}", "\u{200b}", "-City\u{a0} Ha\u{ad}ll", " cafe\u{301}")
-    holder = each(Holder.all)
-    command = each(ways_to_give)
-    expect effect_of(command, "db", name, holder) == effect_of(command, "twin", "Plain", holder)
-  })
-}
-
-test "a stored name that looks quoted is quoted again in a new fact, whatever holds it"
-    with scenarios {
-  with_no_store(() => {
-    name = each(`"market"`, `"32"""`, `""`, `" "`, `"a  b"`, "\u{feff}\"market\"")
-    holder = each(Holder.all)
-    for folder in ["db", "twin"] { hold_name(folder, name, holder) }
-    var line = "{each("", "\u{feff}")}{name}\t{name}\t{name}\r\n"
-    if name.starts_with(`"`) {
-      expect import_text(line) == two_readings(1, name)
-      line = line.replace(name, `"` + name.replace(`"`, `""`) + `"`)
-    }
-
-    expect import_text(line) == run_command("twin add '{name}' '{name}' '{name}'")
-    expect state_of("db") == state_of("twin")
-  })
-}
-
-// Some parts of a line, and the cell that a spreadsheet means by each.
-const cell_in: Map<Text, Text> = Map.of_pairs([
-  ("yes", "yes"),
-  ("no", "no"),
-  (`"yes"`, "yes"),
-  (`" yes"`, "yes"),
-  (`"""yes"""`, `"yes"`),
-  (`""`, ""),
-])
-
-// Gives the store some of those parts as names, merges some, and returns the ones that it holds.
-fn hold_random_names(edit rng: random.Rng) -> List<Text> {
-  var held = cell_in.keys().filter(part => not part.has('"') or rng.below(4) > 0)
-  for name in held { _ = facts("add school ramp '{name}'") }
-  for _ in 0..rng.below(4) {
-    rng.shuffle(edit held)
-    _ = run_command("db merge '{held[0]}' '{held[1]}' --steps {rng.below(2)}")
-  }
-
-  held
-}
-
-// The name that this one stands for on the command line, or none if it's blank.
-fn meaning_of(name: Str) -> Text? {
-  try run_command("db explain -s '{name}'").stdout
-    .trim_prefix("order spv: ")
-    .strip_suffix(" > * > *\n")
-}
-
-test "an import is refused just when it would have to guess at a new fact" (seed: u64)
-    with scenarios {
-  set_time_limit(120s)
-  with_store(() => {
-    var rng = random.new(seed), survey = "", problems = List<CommandResult>()
-    held = hold_random_names(edit rng)
-    known = facts("find")
-    var expected = copy known
-    for number in 1..=3 {
-      place = ["school", "school", "market"][rng.below(3)]
-      part = cell_in.keys()[rng.below(cell_in.size)]
-      survey += "{place}\tramp\t{part}\n"
-      as_cell = meaning_of(cell_in[part])
-      value = (if held.has(part) { meaning_of(part) } else { as_cell }) else {
-        problems.push(failure(2, "line {number}: a part can't be blank"))
-        continue
-      }
-
-      shown = "{place}\tramp\t{value}\n"
-      if as_cell != value and not known.contains(shown) {
-        problems.push(two_readings(number, part))
-      }
-
-      expected += shown
-    }
-
-    root_before = read_file_bytes("db/facts.root")
-    outcome = import_text(survey)
-    if (problems.first_where(problem => problem.exit_code == 2) else problems.first())
-        is some(worst) {
-      expect outcome == worst and read_file_bytes("db/facts.root") == root_before
-    } else {
-      expect outcome.exit_code == 0 and Set.of(facts("find").lines()) == Set.of(expected.lines())
-    }
-
-    printed = facts("find")
-    expect import_text(printed).stdout == "0 added, {printed.lines().size} already known\n"
-  })
-}
-
-test "a refusal names the first doubtful part, even if another line gives the same fact"
-    with scenarios {
-  with_store(() => {
-    for command in [`add '"clinic"' '"ramp"' '"yes"'`, `merge '"clinic"' clinic`] {
-      _ = facts(command)
-    }
-
-    survey =
-      rows([`clinic, """ramp""", """ramp"""`, `"clinic", "ramp", "ramp"`, `"yes", "ramp", no`])
-    expect import_text(survey) == two_readings(2, `"ramp"`)
-    expect import_text(survey.lines()[2]) == two_readings(1, `"yes"`)
-  })
-}
-
-test "a file's own byte-order mark doesn't hide the stored name after it" with scenarios {
-  with_marked_name(() => {
-    write_file("survey", each("", "\u{feff}") + marked_row)
-    expect facts("import survey") == "0 added, 1 already known\n"
-  })
-}
-
-test "the marks that begin any line are dropped, but for those that a stored name has"
-    with scenarios {
-  set_time_limit(120s)
-  with_no_store(() => {
-    (part, unmarked) = each(("ward", "ward"), (`"ward, 4"`, "ward, 4"))
-    (stored_marks, given_marks) = (each(1, 2), each(0..=3))
-    stored = "\u{feff}".repeat(stored_marks) + part
-    holder = each(Holder.all)
-    for folder in ["db", "twin"] { hold_name(folder, stored, holder) }
-
-    line = "\u{feff}".repeat(given_marks) + "{part}\tlift\tbroken\r\n"
-    meant = if given_marks >= stored_marks { stored[..] } else { unmarked }
-    expect import_text(each("", "\u{feff}\r\n\u{feff}\u{feff}\"\"\t\"\"\t\"\"\r\n") + line)
-      == run_command("twin add '{meant}' lift broken")
-    expect state_of("db") == state_of("twin")
-  })
-}
-
-test "after any number of marks, the stored name with the most of them is meant" with scenarios {
-  with_marked_name(() => {
-    store_as_spelled("db", [Fact("\u{feff}\u{feff}\u{feff}library", "door", "wide")])
-    survey = "\u{feff}{marked_row}" + "\u{feff}".repeat(each(3, 300_000)) + "library\tdoor\twide\n"
-    expect import_text(survey).stdout == "0 added, 2 already known\n"
-  })
-}
-
-test "only the parts that are spelled exactly as they're stored are left untidied" with scenarios {
-  with_marked_name(() => {
-    write_file("survey", "\n\u{feff}library\t door\twide \n\u{feff}library \tdoor\tnarrow\n")
-    _ = facts("import survey")
-    expect facts("find -p door") == "library\tdoor\tnarrow\n\u{feff}library\tdoor\twide\n"
-  })
-}
-
-test "bad input is refused at its first bad line, and before the store is opened if it can be"
-    with scenarios {
-  with_store(() => {
-    expect import_text("a\tb\tc\na\t\u{feff}\tc\na\tb\n")
-      == failure(2, "line 2: a part can't be blank")
-    expect run_command("bd import -", input: "a \tb\tc\na\t\tc\n")
-      == failure(2, "line 2: a part can't be blank")
-    expect run_command("bd import -", input: "\"a\"\tb\tc\na\t\tc\n")
-      == failure(2, "line 2: a part can't be blank")
-    expect run_command("bd add a ' ' c") == failure(2, "a part can't be blank")
-  })
-}
-
-test "a no-break space between a name's words doesn't hide its facts" with scenarios {
-  with_store(() => {
-    write_file("survey", "City Hall\tlift\tworking\nCity\u{a0}Hall\tlift\tbroken\n")
-    _ = facts("import survey")
-    expect facts(each("find -s 'City Hall'", "conflicts"))
-      == "City Hall\tlift\tbroken\nCity Hall\tlift\tworking\n"
-  })
-}
-
-const pasted_survey = "City Hall\tlift\tworking\nCity\u{a0}Hall\tlift\tbroken\n\u{200b} \u{2060}\n"
-  + "City \u{200b} Hall\u{200b}\tli\u{ad}ft\tworking\nCity\u{2009} Ha\u{feff}ll\tramp\tyes\n"
-  + "City Hall\tramp\tno\nCity Ha\u{200d}ll\tramp\tyes\n"
-  + "Archives\tlift\tworking\nArchives\televator\tbroken\nArchives\tramp\tyes\nArchives\tramp\tno\n"
-  + "Mu\u{200b}\u{303}rang'a Market\televator\tnone\nMũrang'a  Market\tlift\tnone\n"
-
-fn with_pasted_survey(scene: fn()) {
-  with_empty_store(() => {
-    expect import_text(pasted_survey).stdout == "11 added, 1 already known\n"
-    scene()
-  })
-}
-
-test "pasted names are tidied, and then checked" with scenarios {
-  with_pasted_survey(() => {
-    expect facts("find -s 'City\u{202f}\u{2060}Hall'")
-      == "City Hall\tlift\tbroken\nCity Hall\tlift\tworking\n"
-        + "City Hall\tramp\tno\nCity Hall\tramp\tyes\n"
-    expect run_command("db add '\u{200b} \u{ad}' lift working")
-      == failure(2, "a part can't be blank")
-    expect run_command("db add 'City \t Hall' lift working")
-      == failure(2, "a part can't have a tab, a line break or another control character")
   })
 }
 
