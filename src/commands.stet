@@ -1,14 +1,14 @@
 // What each command does. A command returns its output, to be printed once the store is unlocked,
 // so that someone paging through an answer doesn't hold up everyone else.
+//
+// `merge` and `resume` lock it many times, and are in merge_run.stet.
 import ./arguments { GivenFact, GivenName, GivenPattern }
 import ./audit
 import ./catalog
-import ./fact { Fact, Part }
-import ./merging { Refusal, Stage }
-import ./names { Merge, Progress }
+import ./fact { Fact, Part, add_line }
+import ./merging
 import ./order
-import ./pacing { Pace }
-import ./store { NoStore, Store, change, create, view, view_latest }
+import ./store { Store, change, create, view }
 import ./survey { Survey }
 import ./unmerging
 
@@ -68,59 +68,12 @@ pub fn explain(folder: Path, pattern: GivenPattern) -> Text {
   "order {plan.order.name}: {(plan.prefix + ["*", "*", "*"])[..3].join(" > ")}\n"
 }
 
-pub fn merge(folder: Path, duplicate: GivenName, kept: GivenName, pace: Pace) -> Text {
-  stage = change(folder, (edit store) => {
-    merging.begin(edit store, duplicate.settle(store), kept.settle(store))
-  })
-
-  carry_on(folder, stage, pace)
-}
-
-pub fn resume(folder: Path, pace: Pace) -> Text {
-  // This is a change so that it also makes durable a last step whose run was killed.
-  unfinished = change(folder, (edit store) => store.unfinished)
-  progress = unfinished else return "nothing is left to merge\n"
-  carry_on(folder, :unfinished(progress), pace)
-}
-
-fn carry_on(folder: Path, take stage: Stage, pace: Pace) -> Text {
-  if stage is :unfinished(progress) {
-    stage = pacing.take_steps(folder, progress, pace) catch NoStore(_) {
-      fail Refusal.did_not_finish(progress.merge)  // For a moment, a restore leaves no store.
-    }
-  }
-
-  match stage {
-    :unfinished(progress) => "still merging {describe(progress)}\n"
-    :finished(progress) => "merged {describe(progress)}\n{conflicts_after(folder, progress.merge)}"
-    :done_before(done) => "nothing is left to merge from {done}\n{conflicts_after(folder, done)}"
-  }
-}
-
-// This is a merge's last look at the store, which may have changed since its last step.
-fn conflicts_after(folder: Path, done: Merge) -> Text {
-  rivals = view_latest(folder, store => {
-    merging.confirm_done(store, done)
-    var listed = ""
-    catalog.conflicts_under(store, done.kept, fact => add_line(edit listed, fact))
-    listed
-  }) catch NoStore(_) {
-    fail Refusal.did_not_finish(done)
-  }
-
-  if rivals.is_empty() { "" } else { "these facts conflict:\n{rivals}" }
-}
-
-fn describe(progress: Progress) -> Text {
-  "{progress.merge}: {progress.moved} moved, {progress.collapsed} collapsed"
-}
-
 pub fn merges(folder: Path) -> Text {
   view(folder, store => {
     store.aliases.kept_for
       .map((duplicate, kept) => {
         if store.unfinished is some(progress) and progress.merge.duplicate == duplicate {
-          "still merging {describe(progress)}\n"
+          "still merging {progress.describe()}\n"
         } else {
           "\"{duplicate}\" is now \"{kept}\"\n"
         }
@@ -153,8 +106,4 @@ pub fn check(folder: Path) -> Text {
     audit.check(store)
     "ok: all three orders hold the same {store.tree(:spv).count.with_noun("fact", "facts")}\n"
   })
-}
-
-fn add_line(edit output: Text, fact: Fact) {
-  output.add("{fact.subject}\t{fact.property}\t{fact.value}\n")
 }

@@ -16,6 +16,11 @@ pub fn Fact.get(self, part: Part) -> Str {
   }
 }
 
+// Adds a fact to an answer, in the form that an import reads.
+pub fn add_line(edit output: Text, fact: Fact) {
+  output.add("{fact.subject}\t{fact.property}\t{fact.value}\n")
+}
+
 // The parts that someone knows. A part that is none matches anything.
 pub data Pattern { subject: Text? = none, property: Text? = none, value: Text? = none }
 

@@ -6,6 +6,7 @@ import ./arguments { GivenName, GivenPattern }
 import ./commands
 import ./contents { Nodes }
 import ./fact { Part }
+import ./merge_run
 import ./merging
 import ./pacing { Pace }
 import ./pager
@@ -114,8 +115,8 @@ fn run(folder: Path, command: Command) -> Text {
     :conflicts(subject) => commands.conflicts(folder, arguments.known_name(subject))
     :explain(known) => commands.explain(folder, known.pattern())
     :merge(duplicate, kept, pace) =>
-      commands.merge(folder, GivenName(duplicate), GivenName(kept), pace)
-    :resume(pace) => commands.resume(folder, pace)
+      merge_run.start(folder, GivenName(duplicate), GivenName(kept), pace)
+    :resume(pace) => merge_run.resume(folder, pace)
     :merges => commands.merges(folder)
     :unmerge(name) => commands.unmerge(folder, GivenName(name))
     :unalias(name) => commands.unalias(folder, GivenName(name))

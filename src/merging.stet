@@ -1,5 +1,5 @@
-// Carries out a merge in steps. Each step is one change to the store, and the facts that are still
-// filed under the duplicate are its list of what's left to do.
+// What a merge does to the store, as it begins and in each step. The facts that are still filed
+// under the duplicate are its list of what's left to do. merge_run.stet takes the steps.
 import ./contents { Nodes }
 import ./fact { Fact }
 import ./names { Merge, Progress, mentions }
@@ -29,6 +29,13 @@ pub fn Refusal.message(self) -> Text {
 }
 
 pub type Stage = unfinished(Progress) | finished(Progress) | done_before(Merge)
+
+pub fn Stage.merge(self) -> Merge {
+  match self {
+    :unfinished(progress) | :finished(progress) => progress.merge
+    :done_before(merge) => merge
+  }
+}
 
 // Records the merge, and moves no facts yet. It's safe to ask for the same merge again.
 pub fn begin(edit store: Store, duplicate: Str, target: Str) -> Stage {
@@ -91,7 +98,9 @@ pub fn confirm_done(store: Store, merge: Merge) {
   if is_gaining_facts or store.uses(merge.duplicate) { fail Refusal.did_not_finish(merge) }
 }
 
-pub type StepSize = Int where it >= 1
+// The limits on a step, which always refiles at least one fact.
+pub type FactCount = Int where it >= 1
+pub type ByteCount = Int where it >= 1
 
 spec fn was_found(fact: Fact) -> Bool {
   any filed_under(_, _, _, _) returned found { found.has(fact) }
@@ -103,13 +112,13 @@ spec fn was_made_by(merge: Merge, fact: Fact) -> Bool {
   }
 }
 
-// Refiles up to `size` facts, and stops sooner once their names come to `most_bytes`. Another run
+// Refiles up to `most_facts`, and stops sooner once their names come to `most_bytes`. Another run
 // may have finished or undone the merge since the last step, or a backup may have been restored.
 pub fn step(
   edit store: Store,
   merge: Merge,
-  size: StepSize,
-  most_bytes: StepSize? = none,
+  most_facts: FactCount,
+  most_bytes: ByteCount? = none,
 ) -> Stage {
   claim identical(store.aliases, old store.aliases)
   claim if succeeds {
@@ -154,7 +163,7 @@ pub fn step(
     return :done_before(merge)
   }
 
-  facts = filed_under(store, merge.duplicate, size, most_bytes)
+  facts = filed_under(store, merge.duplicate, most_facts, most_bytes)
   origins.note_merged(edit store, merge, facts)
   removed = store.apply(:remove, facts)
   moved = store.apply(:add, facts.map(fact => merge.apply(fact)))
@@ -200,13 +209,13 @@ pub fn to_come(store: Store) -> Set<Fact> {
 pub fn filed_under(
   store: Store,
   name: Str,
-  limit: StepSize? = none,
-  most_bytes: StepSize? = none,
+  most_facts: FactCount? = none,
+  most_bytes: ByteCount? = none,
 ) -> List<Fact> {
   var facts = Set<Fact>(), bytes = 0
   for order in Order.all {
     store.scan(Plan { order, prefix: [name] }, fact => {
-      if limit is some(most) and facts.size == most { return :stop }
+      if most_facts is some(most) and facts.size == most { return :stop }
       if most_bytes is some(most) and bytes >= most { return :stop }
       bytes += fact.subject.size + fact.property.size + fact.value.size
       facts.add(fact)

@@ -15,6 +15,8 @@ pub Merge is Shown {
 // How many facts a merge has refiled so far, and how many it has dropped as duplicates.
 pub data Progress { merge: Merge, moved: Int = 0, collapsed: Int = 0 }
 
+pub fn Progress.describe(self) -> Text { "{@merge}: {@moved} moved, {@collapsed} collapsed" }
+
 pub spec fn mentions(fact: Fact, name: Str) -> Bool {
   fact.subject == name or fact.property == name or fact.value == name
 }

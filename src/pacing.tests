@@ -1,4 +1,5 @@
-expect next_size(10_000, took: 700ms) == 20_000
-expect next_size(60_000, took: 2.8s) == 30_000
-expect next_size(10_000, took: 0s) == 60_000
-expect next_size(10_000, took: 1h) == 1000
+expect Stride.timed(10_000).next(took: 700ms) == :timed(20_000)
+expect Stride.timed(60_000).next(took: 2.8s) == :timed(30_000)
+expect Stride.timed(10_000).next(took: 0s) == :timed(60_000)
+expect Stride.timed(10_000).next(took: 1h) == :timed(1000)
+expect Stride.fixed(7).next(took: 1h) == :fixed(7)

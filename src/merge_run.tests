@@ -1,5 +1,8 @@
 import random
 import system { FakeDisk }
+import ./fact { Fact }
+import ./order
+import ./store { create }
 
 with Fs, Disk, FileInfo, FileControl = FakeDisk.new()
 
@@ -7,7 +10,7 @@ fn pages_written_to_merge(folder: Path, facts: [Fact], pace: Pace) -> Int {
   create(folder)
   _ = change(folder, (edit store) => catalog.add(edit store, facts + [Fact("new", "new", "new")]))
   before = Disk.write_at.calls.size
-  expect merge(folder, GivenName("old"), GivenName("new"), pace)
+  expect start(folder, GivenName("old"), GivenName("new"), pace)
     == "merged \"old\" into \"new\": {facts.size} moved, 0 collapsed\n"
   Disk.write_at.calls.size - before
 }
