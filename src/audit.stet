@@ -33,24 +33,20 @@ fn check_origins(store: Store) {
   ensure(have_same_facts(store.pages, store.originals), "the three orders have different originals")
 
   to_come = merging.to_come(store)
-  in_batches(store.pages, store.originals[0], originals => {
+  in_batches(store.pages, store.originals_in(:spv), originals => {
     shown = originals.map(fact => store.aliases.resolve_fact(fact))
     ensure(
-      unfiled(store, shown).all(fact => to_come.has(fact)),
+      store.unfiled_among(shown).all(fact => to_come.has(fact)),
       "an original is kept for a fact that's gone",
     )
   })
 
   in_batches(store.pages, store.derived, derived => {
-    ensure(unfiled(store, derived).is_empty(), "a fact that's gone is marked as merged")
+    ensure(store.unfiled_among(derived).is_empty(), "a fact that's gone is marked as merged")
     shown = store.aliases.resolve_all(derived)
     explained = store.aliases.resolve_all(origins.originals_of(store, shown.keys()))
     ensure(explained == shown, "a merged fact has no original")
   })
-}
-
-fn unfiled(store: Store, facts: [Fact]) -> List<Fact> {
-  origins.missing_from(store, store.tree(:spv), facts)
 }
 
 // Enough for neighbors to share their reads, in little memory.

@@ -38,7 +38,7 @@ pub fn first_new(store: Store, take facts: List<Fact>) -> Int? {
   if facts.is_empty() { return none }
 
   for edit fact in facts { fact = store.aliases.resolve_fact(fact) }
-  filed = Set.of(origins.found_in(store, store.tree(:spv), facts))
+  filed = Set.of(store.filed_among(facts))
   to_come = merging.to_come(store)
   facts.find_where(fact => not filed.has(fact) and not to_come.has(fact))
 }

@@ -129,7 +129,7 @@ fn facts_in(store: Store, top: Tree) -> Set<Fact> {
 
 fn given_facts(store: Store) -> Set<Fact> {
   as_given = facts_in(store, store.tree(:spv)).difference(facts_in(store, store.derived))
-  as_given.union(facts_in(store, store.originals[0]))
+  as_given.union(facts_in(store, store.originals_in(:spv)))
 }
 
 // Looks up each combination of these parts.
@@ -305,7 +305,7 @@ test "any three changes during the second merge of a chain leave it right to und
 
 // All that a store holds.
 fn contents_of(store: Store) -> (List<Set<Fact>>, List<u8>) {
-  trees = [store.tree(:spv), store.originals[0], store.derived]
+  trees = [store.tree(:spv), store.originals_in(:spv), store.derived]
   (trees.map(top => facts_in(store, top)), bytes.encode(store.aliases))
 }
 

@@ -8,11 +8,11 @@
 // So the facts that were given, and not removed, are the originals and the filed facts that aren't
 // derived.
 import ./fact { Fact, Part }
-import ./names { Aliases, Merge }
-import ./node { Tree }
+import ./names { Merge }
 import ./order { Order }
+import ./search
 import ./store { Store }
-import ./tree { entries_among }
+import ./tree
 
 // Notes that `facts` were given, before they're filed. A merge's steps will file those `to_come`.
 pub fn note_added(edit store: Store, facts: [Fact], to_come: Set<Fact>) {
@@ -28,14 +28,14 @@ pub fn note_added(edit store: Store, facts: [Fact], to_come: Set<Fact>) {
 
 // Notes where these filed facts came from, before a merge's step refiles them.
 pub fn note_merged(edit store: Store, merge: Merge, facts: [Fact]) {
-  originals = missing_from(store, store.derived, facts)
+  originals = not_derived(store, facts)
   store.edit_derived(:remove, facts)
   keep(edit store, originals, facts.map(fact => merge.apply(fact)))
 }
 
 fn keep(edit store: Store, originals: [Fact], to_file: [Fact]) {
   store.edit_originals(:add, originals)
-  store.edit_derived(:add, missing_from(store, store.tree(:spv), to_file))
+  store.edit_derived(:add, store.unfiled_among(to_file))
 }
 
 // Forgets where these facts came from, as they're taken out, and returns their originals. During a
@@ -52,12 +52,23 @@ pub fn make_final(edit store: Store, merge: Merge) {
   before = originals_under(store, [merge.duplicate])
   after = before.map(fact => merge.apply(fact))
   store.edit_originals(:remove, before)
-  store.edit_originals(:add, missing_from(store, store.tree(:spv), after))
+  store.edit_originals(:add, store.unfiled_among(after))
   store.edit_derived(:remove, after)
 }
 
+// Those of these filed facts that were given just as they're filed.
+pub fn not_derived(store: Store, filed: [Fact]) -> List<Fact> {
+  search.missing_from(store.pages, store.derived, filed)
+}
+
+// The originals that show as one of these facts.
 pub fn originals_of(store: Store, shown: [Fact]) -> List<Fact> {
-  sources_in(store, store.originals[0], store.aliases, shown)
+  top = store.originals_in(:spv)
+  if shown.is_empty() or top.count == 0 { return [] }
+
+  names = Part.all.map(part => store.aliases.spellings(shown.map(fact => fact.get(part))))
+  sought = Set.of(shown)
+  search.facts_among(store.pages, top, names, fact => sought.has(store.aliases.resolve_fact(fact)))
 }
 
 // The originals that have one of `names` as any of their parts.
@@ -65,7 +76,7 @@ pub fn originals_under(store: Store, names: [Text]) -> List<Fact> {
   var facts = Set<Fact>()
   for order in Order.all {
     for name in names {
-      _ = tree.scan(store.pages, store.originals[Int(order)], [name], filing => {
+      _ = tree.scan(store.pages, store.originals_in(order), [name], filing => {
         facts.put(order.fact(filing))
         :go_on
       })
@@ -73,34 +84,4 @@ pub fn originals_under(store: Store, names: [Text]) -> List<Fact> {
   }
 
   facts.into_list()
-}
-
-// Those of `facts` that are in a tree of the order spv.
-pub fn found_in(store: Store, top: Tree, facts: [Fact]) -> List<Fact> {
-  sources_in(store, top, Aliases(), facts)
-}
-
-pub fn missing_from(store: Store, top: Tree, facts: [Fact]) -> List<Fact> {
-  found = Set.of(found_in(store, top, facts))
-  facts.filter(fact => not found.has(fact))
-}
-
-// The facts in a tree of the order spv that `aliases` turn into one of `facts`. No node is read
-// twice, or at all unless it lies under the names that are sought.
-fn sources_in(store: Store, top: Tree, aliases: Aliases, facts: [Fact]) -> List<Fact> {
-  if facts.is_empty() or top.count == 0 { return [] }
-
-  spellings = Part.all.map(part => aliases.spellings(facts.map(fact => fact.get(part))))
-  sought = Set.of(facts)
-  var found = List<Fact>()
-  for subject in entries_among(store.pages, top, spellings[0]) {
-    for property in entries_among(store.pages, subject.below, spellings[1]) {
-      for value in entries_among(store.pages, property.below, spellings[2]) {
-        fact = Fact(subject.key, property.key, value.key)
-        if sought.has(aliases.resolve_fact(fact)) { found.push(fact) }
-      }
-    }
-  }
-
-  found
 }

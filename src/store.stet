@@ -11,6 +11,7 @@ import ./node { Tree }
 import ./order { Order, Plan }
 import ./pager { Damage, PageSize, Pager }
 import ./root { Root }
+import ./search
 import ./tree { Flow }
 import ./tree_edit { Action }
 import ./waiting
@@ -20,8 +21,8 @@ pub type Store {
   pub readonly trees: [Tree; 3],
   pub aliases: Aliases,
   pub unfinished: Progress?,          // a merge that has facts left to refile
-  pub readonly originals: [Tree; 3],  // origins.stet describes these two
-  pub readonly derived: Tree,         // in the order spv
+  pub readonly originals: [Tree; 3],  // one for each Order (see origins.stet)
+  pub readonly derived: Tree,         // in the order spv (see origins.stet)
 }
 
 pub spec fn Store.has(self, nodes: Nodes, fact: Fact) -> Bool { nodes.have_in(@trees, :spv, fact) }
@@ -184,6 +185,17 @@ fn Store.commit(self, folder: Folder) {
 }
 
 pub fn Store.tree(self, order: Order) -> read Tree { @trees[Int(order)] }
+
+pub fn Store.originals_in(self, order: Order) -> read Tree { @originals[Int(order)] }
+
+// Those of `facts` that are filed, under exactly these names.
+pub fn Store.filed_among(self, facts: [Fact]) -> List<Fact> {
+  search.found_in(@pages, @tree(:spv), facts)
+}
+
+pub fn Store.unfiled_among(self, facts: [Fact]) -> List<Fact> {
+  search.missing_from(@pages, @tree(:spv), facts)
+}
 
 pub fn Store.count(self, plan: Plan) -> Size {
   claim every nodes: Nodes {

@@ -76,8 +76,7 @@ pub fn unmerge(edit store: Store, name: Str) -> Unmerged? {
 
 // Removes the facts, and returns each of them in every way that it was given.
 fn take_out(edit store: Store, facts: [Fact]) -> List<Fact> {
-  filed = origins.found_in(store, store.tree(:spv), facts)
-  as_given = origins.missing_from(store, store.derived, filed)
+  as_given = origins.not_derived(store, store.filed_among(facts))
   _ = store.apply(:remove, facts)
   as_given + origins.take_out(edit store, facts)
 }
