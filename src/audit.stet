@@ -41,6 +41,7 @@ fn check_origins(store: Store) {
     )
   })
 
+  // These two messages call a derived fact "merged", since users know nothing of origins.
   in_batches(store.pages, store.derived, derived => {
     ensure(store.unfiled_among(derived).is_empty(), "a fact that's gone is marked as merged")
     shown = store.aliases.resolve_all(derived)

@@ -83,9 +83,9 @@ fn create_merged_store() {
 
 table Slip       | problem: Str {
   lost_original  | "a merged fact has no original"
-  wrong_mark     | "a merged fact has no original"
+  wrong_derived  | "a merged fact has no original"
   stale_original | "an original is kept for a fact that's gone"
-  stale_mark     | "a fact that's gone is marked as merged"
+  stale_derived  | "a fact that's gone is marked as merged"
 }
 
 test "origins that don't fit the facts are found" {
@@ -93,9 +93,9 @@ test "origins that don't fit the facts are found" {
   slip = each(Slip.all)
   change("db", (edit store) => match slip {
     :lost_original => store.edit_originals(:remove, [Fact("a", "p", "v")])
-    :wrong_mark => store.edit_derived(:add, [Fact("b", "p", "w")])
+    :wrong_derived => store.edit_derived(:add, [Fact("b", "p", "w")])
     :stale_original => store.edit_originals(:add, [Fact("a", "p", "x")])
-    :stale_mark => store.edit_derived(:add, [Fact("a", "p", "v")])
+    :stale_derived => store.edit_derived(:add, [Fact("a", "p", "v")])
   })
 
   expect view("db", problem_of) == slip.problem

@@ -70,7 +70,7 @@ pub fn remove(edit store: Store, fact: Fact) -> Bool {
     copies = stored_sources(store, merge, exactly)
   }
 
-  _ = origins.take_out(edit store, copies + [resolved])
+  _ = origins.note_removed(edit store, copies + [resolved])
   store.apply(:remove, copies) > 0
 }
 

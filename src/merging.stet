@@ -164,7 +164,7 @@ pub fn step(
   }
 
   facts = filed_under(store, merge.duplicate, most_facts, most_bytes)
-  origins.note_merged(edit store, merge, facts)
+  origins.note_refiled(edit store, merge, facts)
   removed = store.apply(:remove, facts)
   moved = store.apply(:add, facts.map(fact => merge.apply(fact)))
 
@@ -193,7 +193,7 @@ pub fn unalias(edit store: Store, name: Str) -> Bool {
   if store.unfinished?.merge is some(merge) and merge.duplicate == name { fail Refusal.busy(merge) }
 
   if store.aliases.merged_into(name) is some(kept) {
-    origins.make_final(edit store, Merge { duplicate: name, kept })
+    origins.note_unaliased(edit store, Merge { duplicate: name, kept })
   }
 
   store.aliases.forget(name)

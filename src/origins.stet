@@ -6,7 +6,7 @@
 // - its derived facts, which are filed only because an original became them.
 //
 // So the facts that were given, and not removed, are the originals and the filed facts that aren't
-// derived.
+// derived. Each `note_` function keeps that true through one kind of change.
 import ./fact { Fact, Part }
 import ./names { Merge }
 import ./order { Order }
@@ -16,31 +16,35 @@ import ./tree
 
 // Notes that `facts` were given, before they're filed. A merge's steps will file those `to_come`.
 pub fn note_added(edit store: Store, facts: [Fact], to_come: Set<Fact>) {
-  // This is just for speed. With no aliases, a fact that's still marked is its own original.
+  // With no aliases there's nothing to note, and a large import is quicker for not looking:
+  // - No merge is unfinished, so each fact is filed just as it's given, and needs no original.
+  // - A fact that's derived can stay so. It has an original that shows as it, and with no aliases
+  //   that's the very same fact, which therefore counts as given already.
   if store.aliases.kept_for.is_empty() { return }
 
   originals = facts.filter(fact => store.aliases.are_in(fact) or to_come.has(fact))
   var to_file = originals.map(fact => store.aliases.resolve_fact(fact))
   to_file.retain(fact => not to_come.has(fact))
-  keep(edit store, originals, to_file)
+  add_originals(edit store, originals, to_file)
   store.edit_derived(:remove, facts)
 }
 
 // Notes where these filed facts came from, before a merge's step refiles them.
-pub fn note_merged(edit store: Store, merge: Merge, facts: [Fact]) {
+pub fn note_refiled(edit store: Store, merge: Merge, facts: [Fact]) {
   originals = not_derived(store, facts)
   store.edit_derived(:remove, facts)
-  keep(edit store, originals, facts.map(fact => merge.apply(fact)))
+  add_originals(edit store, originals, facts.map(fact => merge.apply(fact)))
 }
 
-fn keep(edit store: Store, originals: [Fact], to_file: [Fact]) {
+// The originals become the facts `to_file`. Each of those is derived, unless it's filed already.
+fn add_originals(edit store: Store, originals: [Fact], to_file: [Fact]) {
   store.edit_originals(:add, originals)
   store.edit_derived(:add, store.unfiled_among(to_file))
 }
 
-// Forgets where these facts came from, as they're taken out, and returns their originals. During a
+// Drops what's kept of these facts as they're removed, and returns their originals. During a
 // merge, `facts` has to list each one both as it shows and as it's filed.
-pub fn take_out(edit store: Store, facts: [Fact]) -> List<Fact> {
+pub fn note_removed(edit store: Store, facts: [Fact]) -> List<Fact> {
   originals = originals_of(store, facts)
   store.edit_originals(:remove, originals)
   store.edit_derived(:remove, facts)
@@ -48,7 +52,7 @@ pub fn take_out(edit store: Store, facts: [Fact]) -> List<Fact> {
 }
 
 // From now on, what was given under the duplicate counts as given under the other name.
-pub fn make_final(edit store: Store, merge: Merge) {
+pub fn note_unaliased(edit store: Store, merge: Merge) {
   before = originals_under(store, [merge.duplicate])
   after = before.map(fact => merge.apply(fact))
   store.edit_originals(:remove, before)

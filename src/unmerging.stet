@@ -78,5 +78,5 @@ pub fn unmerge(edit store: Store, name: Str) -> Unmerged? {
 fn take_out(edit store: Store, facts: [Fact]) -> List<Fact> {
   as_given = origins.not_derived(store, store.filed_among(facts))
   _ = store.apply(:remove, facts)
-  as_given + origins.take_out(edit store, facts)
+  as_given + origins.note_removed(edit store, facts)
 }
