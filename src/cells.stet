@@ -1,6 +1,6 @@
 // What one cell of a survey means. `Cell.meaning` is the whole rule.
 import ./catalog
-import ./names { Aliases }
+import ./names { AliasRegistry }
 import ./quoting { unquote }
 import ./store { Store }
 import ./tidying { Problem, is_blank, is_invisible, is_tidy }
@@ -36,7 +36,7 @@ pub type Meaning =
   | two_readings(stored: Text)  // a stored name that's also the quoted form of another
   | no_name(Problem)
 
-pub fn Cell.meaning(self, held: HeldNames, aliases: Aliases) -> Meaning {
+pub fn Cell.meaning(self, held: HeldNames, aliases: AliasRegistry) -> Meaning {
   if held.with_marks(@written, at_most: @marks) is some(stored) { return :name(stored) }
 
   as_typed = meaning_of(() => tidying.name(@typed(), held.exactly))

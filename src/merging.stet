@@ -196,7 +196,7 @@ pub fn unalias(edit store: Store, name: Str) -> Bool {
     origins.note_unaliased(edit store, Merge { duplicate: name, kept })
   }
 
-  store.aliases.forget(name)
+  store.aliases.unalias(name)
 }
 
 // The facts that the remaining steps of an unfinished merge will file.

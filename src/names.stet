@@ -82,28 +82,29 @@ pub fn Merge.sources(self, pattern: Pattern) -> List<Pattern> {
 }
 
 // A merge that still stands. The name that it was merged into may have been merged since.
-pub data Alias { name: Text, merged_into: Text, can_undo: Bool }
+pub data MergeRecord { name: Text, merged_into: Text, can_undo: Bool }
 
-pub type Aliases {
+// What each alias stands for, and the merges that made it so.
+pub type AliasRegistry {
   // Each name that was merged away, and the name that it now stands for.
   pub readonly kept_for: Map<Text, Text> = Map(),
   // The merge that made each of them an alias, oldest first. Earlier versions didn't record theirs,
   // which are entered only when the name that they stand for is merged in its turn.
-  history: List<Alias> = [],
+  history: List<MergeRecord> = [],
 }
   // An alias leads straight to a name that is in use, so there are no chains or loops.
   claim every _, kept in @kept_for { not @kept_for.has(kept) }
 
-pub Aliases is Bytes
+pub AliasRegistry is Bytes
 
-pub fn Aliases.new() -> Aliases { Aliases {} }
+pub fn AliasRegistry.new() -> AliasRegistry { AliasRegistry {} }
 
 // Whether `name` stands for `meant`. A name that isn't an alias stands for itself.
-pub spec fn Aliases.leads(self, name: Str, meant: Str) -> Bool {
+pub spec fn AliasRegistry.leads(self, name: Str, meant: Str) -> Bool {
   if @kept_for.has(name) { @kept_for[name] == meant } else { name == meant }
 }
 
-pub spec fn Aliases.lead_through(self, unfinished: Progress?) -> Bool {
+pub spec fn AliasRegistry.lead_through(self, unfinished: Progress?) -> Bool {
   if unfinished is some(progress) {
     @leads(progress.merge.duplicate, progress.merge.kept)
   } else {
@@ -111,39 +112,39 @@ pub spec fn Aliases.lead_through(self, unfinished: Progress?) -> Bool {
   }
 }
 
-pub fn Aliases.resolve(self, name: Str) -> Str {
+pub fn AliasRegistry.resolve(self, name: Str) -> Str {
   claim @leads(name, result) and not @kept_for.has(result)
 
   @kept_for.get(name) else name
 }
 
-pub fn Aliases.resolve_fact(self, fact: Fact) -> Fact {
+pub fn AliasRegistry.resolve_fact(self, fact: Fact) -> Fact {
   claim every part: Part { @leads(fact.get(part), result.get(part)) }
 
   Fact(@resolve(fact.subject), @resolve(fact.property), @resolve(fact.value))
 }
 
-pub fn Aliases.resolve_all(self, facts: [Fact]) -> Set<Fact> {
+pub fn AliasRegistry.resolve_all(self, facts: [Fact]) -> Set<Fact> {
   var resolved = Set<Fact>()
   for fact in facts { resolved.put(@resolve_fact(fact)) }
   resolved
 }
 
-pub fn Aliases.are_in(self, fact: Fact) -> Bool {
+pub fn AliasRegistry.are_in(self, fact: Fact) -> Bool {
   @kept_for.has(fact.subject) or @kept_for.has(fact.property) or @kept_for.has(fact.value)
 }
 
 // These names and all that stand for them, sorted.
-pub fn Aliases.spellings(self, names: [Str]) -> List<Str> {
-  var spellings = Set.of(names)
+pub fn AliasRegistry.with_their_aliases(self, names: [Str]) -> List<Str> {
+  var found = Set.of(names)
   for alias, kept in @kept_for {
-    if spellings.has(kept) { spellings.add(alias) }
+    if found.has(kept) { found.add(alias) }
   }
 
-  spellings.into_list().sorted()
+  found.into_list().sorted()
 }
 
-pub fn Aliases.resolve_pattern(self, pattern: Pattern) -> Pattern {
+pub fn AliasRegistry.resolve_pattern(self, pattern: Pattern) -> Pattern {
   claim every part: Part {
     match pattern.get(part) {
       some(name) => result.get(part) is some(meant) and @leads(name, meant)
@@ -158,9 +159,9 @@ pub fn Aliases.resolve_pattern(self, pattern: Pattern) -> Pattern {
   }
 }
 
-fn Aliases.resolve_known(self, name: Text?) -> Text? { @resolve(try name) }
+fn AliasRegistry.resolve_known(self, name: Text?) -> Text? { @resolve(try name) }
 
-pub fn Aliases.record(edit self, merge: Merge) {
+pub fn AliasRegistry.record(edit self, merge: Merge) {
   require not @kept_for.has(merge.kept), not @kept_for.has(merge.duplicate)
 
   // Every name that stood for the duplicate now stands for the kept name, and no other one changes.
@@ -178,7 +179,7 @@ pub fn Aliases.record(edit self, merge: Merge) {
   }
 
   @complete_history(merge.duplicate)
-  entry = Alias { name: merge.duplicate, merged_into: merge.kept, can_undo: true }
+  entry = MergeRecord { name: merge.duplicate, merged_into: merge.kept, can_undo: true }
   proof own_merge_adds_no_family(@history, entry)
   for _, edit kept in @kept_for { kept = merge.rename(kept) }
   @kept_for[merge.duplicate] = merge.kept
@@ -186,7 +187,7 @@ pub fn Aliases.record(edit self, merge: Merge) {
 }
 
 // Enters the merges into `kept` that an earlier version made.
-fn Aliases.complete_history(edit self, kept: Str) {
+fn AliasRegistry.complete_history(edit self, kept: Str) {
   claim identical(@kept_for, old @kept_for)
   claim if (old self).agree_with(old @history) and not @kept_for.has(kept) {
     every name: Text { went_into(@history, name, kept) == @leads(name, kept) }
@@ -194,7 +195,7 @@ fn Aliases.complete_history(edit self, kept: Str) {
 
   recorded = @family(kept)
   earlier = @kept_for.keys().filter(name => @kept_for[name] == kept and not recorded.has(name))
-  entries = earlier.map(name => Alias { name, merged_into: kept, can_undo: false })
+  entries = earlier.map(name => MergeRecord { name, merged_into: kept, can_undo: false })
 
   proof family_grows(@history, entries, kept)
   @history.append(entries)
@@ -202,49 +203,49 @@ fn Aliases.complete_history(edit self, kept: Str) {
 }
 
 // Whether each recorded merge leads, through later ones, to what its name stands for.
-pub fn Aliases.match_their_history(self) -> Bool {
+pub fn AliasRegistry.match_their_history(self) -> Bool {
   var later = Map<Text, Text>()
-  for alias in reverse @history {
-    kept = later.get(alias.merged_into) else alias.merged_into
-    if later.has(alias.name) or @kept_for.get(alias.name) != kept { return false }
-    later[alias.name] = kept
+  for entry in reverse @history {
+    kept = later.get(entry.merged_into) else entry.merged_into
+    if later.has(entry.name) or @kept_for.get(entry.name) != kept { return false }
+    later[entry.name] = kept
   }
 
   true
 }
 
 // Returns none if the name isn't an alias.
-pub fn Aliases.merged_into(self, name: Str) -> Text? {
-  @history.first_where(alias => alias.name == name)?.merged_into else @kept_for.get(name)
+pub fn AliasRegistry.merged_into(self, name: Str) -> Text? {
+  @history.first_where(entry => entry.name == name)?.merged_into else @kept_for.get(name)
 }
 
-pub fn Aliases.can_undo(self, name: Str) -> Bool {
-  @history.any(alias => alias.name == name and alias.can_undo)
+pub fn AliasRegistry.can_undo(self, name: Str) -> Bool {
+  @history.any(entry => entry.name == name and entry.can_undo)
 }
 
 // The name, and all that were merged into it, directly or through others.
-pub fn Aliases.family(self, name: Str) -> Set<Text> {
+pub fn AliasRegistry.family(self, name: Str) -> Set<Text> {
   claim every other: Text { result.has(other) == went_into(@history, other, name) }
 
   var family = Set<Text>()
   family.add(name)
 
   // Nothing is merged into an alias, so a name's own merge is later than every merge into it.
-  for at, alias in reverse @history {
+  for at, entry in reverse @history {
     invariant every other: Text { family.has(other) == went_into(@history[at..], other, name) }
 
-    if family.has(alias.merged_into) { family.add(alias.name) }
+    if family.has(entry.merged_into) { family.add(entry.name) }
   }
 
   family
 }
 
 // The name stands for itself again, and the rest of its family stand for it.
-pub fn Aliases.undo(edit self, name: Str) {
+pub fn AliasRegistry.undo(edit self, name: Str) {
   claim not @kept_for.has(name)
 
   // No other merge is undone, and no name outside the family changes its meaning.
-  claim @history == (old @history).filter(alias => alias.name != name)
+  claim @history == (old @history).filter(entry => entry.name != name)
   claim every other: Text {
     if other != name and (old @kept_for).has(other) {
       @kept_for.has(other)
@@ -256,7 +257,7 @@ pub fn Aliases.undo(edit self, name: Str) {
   }
 
   family = @family(name)
-  @history.retain(alias => alias.name != name)
+  @history.retain(entry => entry.name != name)
   @kept_for.retain((alias, _) => alias != name)
   for alias, edit kept in @kept_for {
     if family.has(alias) { kept = name }
@@ -264,16 +265,16 @@ pub fn Aliases.undo(edit self, name: Str) {
 }
 
 // Makes the name's merge final, and returns whether it was an alias.
-pub fn Aliases.forget(edit self, name: Str) -> Bool {
+pub fn AliasRegistry.unalias(edit self, name: Str) -> Bool {
   claim result == (old @kept_for).has(name) and not @kept_for.has(name)
   claim every other: Text {
     other == name or @kept_for.get(other) == (old @kept_for).get(other)
   }
 
   if @merged_into(name) is some(heir) {
-    @history.retain(alias => alias.name != name)
-    for edit alias in @history {
-      if alias.merged_into == name { alias.merged_into = heir }
+    @history.retain(entry => entry.name != name)
+    for edit entry in @history {
+      if entry.merged_into == name { entry.merged_into = heir }
     }
   }
 

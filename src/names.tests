@@ -16,18 +16,18 @@ test "a lookup of the kept name also looks under the duplicate" {
 }
 
 test "an alias follows its place through later merges" {
-  var aliases = Aliases()
+  var aliases = AliasRegistry()
   aliases.record(a_into_b)
   aliases.record(Merge { duplicate: "b", kept: "c" })
   expect aliases.resolve_fact(Fact("a", "b", "d")) == Fact("c", "c", "d")
-  expect aliases.forget("b")
+  expect aliases.unalias("b")
   expect aliases.resolve_pattern(Pattern { subject: "a", value: "b" })
     == Pattern { subject: "c", value: "b" }
 }
 
 // a was merged into b, then b into c, and then c into d.
-fn chain() -> Aliases {
-  var aliases = Aliases()
+fn chain() -> AliasRegistry {
+  var aliases = AliasRegistry()
   for (duplicate, kept) in [("a", "b"), ("b", "c"), ("c", "d")] {
     aliases.record(Merge { duplicate, kept })
   }
@@ -36,7 +36,9 @@ fn chain() -> Aliases {
 }
 
 // What a, b, c and d stand for.
-fn Aliases.meanings(self) -> Text { ["a", "b", "c", "d"].map(name => @resolve(name)).join("") }
+fn AliasRegistry.meanings(self) -> Text {
+  ["a", "b", "c", "d"].map(name => @resolve(name)).join("")
+}
 
 test "undoing a merge takes back the names that were merged into it, and no others" {
   (name, meanings) = each(("a", "addd"), ("b", "bbdd"), ("c", "cccd"), ("d", "dddd"))
@@ -47,7 +49,7 @@ test "undoing a merge takes back the names that were merged into it, and no othe
 
 test "what was merged into a freed name passes to the name that it was merged into" {
   var aliases = chain()
-  expect aliases.forget("b")
+  expect aliases.unalias("b")
   aliases.record(Merge { duplicate: "b", kept: "d" })
   aliases.undo("b")
   expect aliases.meanings() == "dbdd"
@@ -56,12 +58,12 @@ test "what was merged into a freed name passes to the name that it was merged in
 }
 
 test "an earlier version's alias goes back with the name that it stood for" {
-  var aliases = Aliases { kept_for: Map.of_pairs([("a", "b"), ("d", "c")]) }
+  var aliases = AliasRegistry { kept_for: Map.of_pairs([("a", "b"), ("d", "c")]) }
   for _ in 0..2 {
     aliases.record(Merge { duplicate: "b", kept: "c" })
     aliases.undo("b")
     expect aliases.meanings() == "bbcc"
-    expect aliases.history == [Alias { name: "a", merged_into: "b", can_undo: false }]
+    expect aliases.history == [MergeRecord { name: "a", merged_into: "b", can_undo: false }]
   }
 }
 
@@ -70,5 +72,5 @@ test "a history that's out of order, or has a merge too few or too many, doesn't
   expect aliases.match_their_history()
   merges = aliases.history
   history = each(merges.reversed(), copy merges[..2], merges[..1] + merges)
-  expect not Aliases { ..aliases, history }.match_their_history()
+  expect not AliasRegistry { ..aliases, history }.match_their_history()
 }

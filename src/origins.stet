@@ -70,7 +70,7 @@ pub fn originals_of(store: Store, shown: [Fact]) -> List<Fact> {
   top = store.originals_in(:spv)
   if shown.is_empty() or top.count == 0 { return [] }
 
-  names = Part.all.map(part => store.aliases.spellings(shown.map(fact => fact.get(part))))
+  names = Part.all.map(part => store.aliases.with_their_aliases(shown.map(fact => fact.get(part))))
   sought = Set.of(shown)
   search.facts_among(store.pages, top, names, fact => sought.has(store.aliases.resolve_fact(fact)))
 }

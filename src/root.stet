@@ -2,7 +2,7 @@
 // it changes them together.
 import bytes { Bytes }
 import crc
-import ./names { Aliases, Progress }
+import ./names { AliasRegistry, Progress }
 import ./node { Tree }
 import ./pager { Damage, PageSize }
 import ./space { Space }
@@ -11,7 +11,7 @@ pub data Root {
   page_size: PageSize,
   space: Space = Space {},
   trees: [Tree; 3] = [Tree {}, Tree {}, Tree {}],  // one for each Order
-  aliases: Aliases = Aliases(),
+  aliases: AliasRegistry = AliasRegistry(),
   unfinished: Progress? = none,
   originals: [Tree; 3] = [Tree {}, Tree {}, Tree {}],  // origins.stet describes these two
   derived: Tree = Tree {},

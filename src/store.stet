@@ -6,7 +6,7 @@
 import io { Folder }
 import ./contents { Nodes }
 import ./fact { Fact }
-import ./names { Aliases, Progress, mentions }
+import ./names { AliasRegistry, Progress, mentions }
 import ./node { Tree }
 import ./order { Order, Plan }
 import ./pager { Damage, PageSize, Pager }
@@ -19,7 +19,7 @@ import ./waiting
 pub type Store {
   pub readonly pages: Pager,
   pub readonly trees: [Tree; 3],
-  pub aliases: Aliases,
+  pub aliases: AliasRegistry,
   pub unfinished: Progress?,          // a merge that has facts left to refile
   pub readonly originals: [Tree; 3],  // one for each Order (see origins.stet)
   pub readonly derived: Tree,         // in the order spv (see origins.stet)

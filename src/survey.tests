@@ -1,18 +1,18 @@
 import random
 import ./cells { holding }
-import ./names { Aliases }
+import ./names { AliasRegistry }
 import ./quoting { unquote }
 import ./tidying { disguise, new_name }
 
 // Its fact, in a store that holds these names.
 fn Line.fact_among(self, held: [Text]) -> Fact? {
-  @fact(@cells().map(cell => cell.meaning(holding(held), Aliases())))
+  @fact(@cells().map(cell => cell.meaning(holding(held), AliasRegistry())))
 }
 
 // Its fact in an empty store, which is also how it's read before the store is opened.
 fn Line.new_fact(self) -> Fact? {
   for cell in @cells() {
-    expect cell.meaning_if_new() == cell.meaning(holding([]), Aliases())
+    expect cell.meaning_if_new() == cell.meaning(holding([]), AliasRegistry())
   }
 
   @fact_among([])
