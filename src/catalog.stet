@@ -1,11 +1,14 @@
 // The facts as volunteers see them. An alias stands for its kept name, and a merge shows as
 // complete from the moment that it begins, however many of its steps are left.
+import io
 import ./contents { Nodes }
 import ./fact { Fact, Part, Pattern }
 import ./merging
 import ./names { Merge }
+import ./node { Tree }
 import ./order { Plan }
 import ./origins
+import ./pager { Damage }
 import ./store { Store }
 import ./tree
 
@@ -74,30 +77,42 @@ pub fn remove(edit store: Store, fact: Fact) -> Bool {
   store.apply(:remove, copies) > 0
 }
 
-// Those of `names` that the store holds, in a fact or at either end of an alias. A kept name counts
-// even if its facts have all been removed, since `merges` still prints it.
+// Those of `names` that the store holds.
 pub fn held_among(store: Store, take names: List<Str>) -> Set<Text> {
-  var held = Set<Text>()
-  if names.is_empty() { return held }
-
-  kept_names = Set.of(store.aliases.kept_for.values())
-  for name in names {
-    if store.aliases.kept_for.has(name) or kept_names.has(name) { held.add(name) }
-  }
+  if names.is_empty() { return Set() }
 
   names.sort()
-  for filed in store.trees {
-    for entry in tree.entries_among(store.pages, filed, names) { held.add(entry.key) }
-  }
-
-  held
+  held_names(
+    store,
+    is_sought: name => names.get(names.partition_point(each => each < name)) == name,
+    sought_in: top => tree.entries_among(store.pages, top, names).map(entry => entry.key),
+  )
 }
 
-// The names that the store holds, as above, that begin with `start`.
+// The names that the store holds that begin with `start`.
 pub fn held_beginning(store: Store, start: Str) -> Set<Text> {
-  merged = store.aliases.kept_for.keys() + store.aliases.kept_for.values()
-  var held = Set.of(merged.filter(name => name.starts_with(start)))
-  for filed in store.trees { held.extend(tree.parts_beginning(store.pages, filed, start)) }
+  held_names(
+    store,
+    is_sought: name => name.starts_with(start),
+    sought_in: top => tree.parts_beginning(store.pages, top, start),
+  )
+}
+
+// A store holds a name that's at either end of an alias, or in a fact, where it leads one of the
+// orders. A kept name counts even if its facts have all been removed, since `merges` still prints
+// it. `sought_in` finds the sought names that lead an order, without reading all the others.
+fn held_names(
+  store: Store,
+  is_sought: fn(Str) -> Bool,
+  sought_in: fn(Tree) -> List<Text> fails io.Error | Damage,
+) -> Set<Text> {
+  var held = Set<Text>()
+  for alias, kept in store.aliases.kept_for {
+    if is_sought(alias) { held.add(alias) }
+    if is_sought(kept) { held.add(kept) }
+  }
+
+  for top in store.trees { held.extend(sought_in(top)) }
   held
 }
 
@@ -167,24 +182,28 @@ pub fn tally(store: Store, pattern: Pattern, part: Part) -> List<(Text, Int)> {
   counts.map((name, total) => (name, total)).sorted_by(((name, total)) => (-total, name[..]))
 }
 
-// Visits each fact whose subject has another value for the same property.
+// A fact is in conflict if its subject has another value for the same property. This picks those
+// out of facts that come once each in the order spv, where such rivals are neighbors.
+type ConflictFilter { previous: Fact? = none, is_previous_visited: Bool = false }
+
+fn ConflictFilter.feed(edit self, take fact: Fact, visit: fn(Fact)) {
+  if @previous is some(rival)
+      and rival.subject == fact.subject
+      and rival.property == fact.property {
+    if not @is_previous_visited { visit(rival) }
+    visit(fact)
+    @is_previous_visited = true
+  } else {
+    @is_previous_visited = false
+  }
+
+  @previous = fact
+}
+
+// Visits each fact that's in conflict, of one subject or of all.
 pub fn conflicts(store: Store, subject: Text?, visit: fn(Fact)) {
-  var previous: Fact? = none, is_in_conflict = false
-
-  // This pattern is read in the order spv, where such facts are neighbors.
-  find(store, Pattern { subject }, fact => {
-    if previous is some(rival)
-        and rival.subject == fact.subject
-        and rival.property == fact.property {
-      if not is_in_conflict { visit(rival) }
-      visit(fact)
-      is_in_conflict = true
-    } else {
-      is_in_conflict = false
-    }
-
-    previous = fact
-  })
+  var filter = ConflictFilter {}
+  find(store, Pattern { subject }, fact => filter.feed(fact, visit))  // This reads the order spv.
 }
 
 // The conflicts whose subject or property is `name`, in the order of `conflicts`. A merge into that
@@ -205,10 +224,9 @@ pub fn conflicts_under(store: Store, name: Str, visit: fn(Fact)) {
   find(store, Pattern { property: name }, fact => facts.push(fact))
   facts.sort_by(fact => (fact.subject[..], fact.property[..], fact.value[..]))
   facts.dedup()
-  for rivals in facts.chunks_by(fact => (fact.subject[..], fact.property[..])) {
-    if rivals.size == 1 { continue }
-    for fact in rivals { visit(fact) }
-  }
+
+  var filter = ConflictFilter {}
+  for fact in take facts { filter.feed(fact, visit) }
 }
 
 // The stored facts that will match `pattern` when the merge has finished.

@@ -1,11 +1,8 @@
 // Compares the engine with a plain set of facts, in which a merge happens all at once.
 import bytes
-import io
 import random
 import system { FakeDisk }
 import ./audit
-import ./node { Tree }
-import ./pager { Damage }
 import ./store { change, create, view }
 import ./unmerging { Unmerged }
 
