@@ -27,6 +27,8 @@
 ## Other rules
 
 ### Names and imports
+- A part can be any length. Once it's tidied, it can't be blank, or have a tab, a line break, another
+  control character or a mark that changes the direction of text.
 - The store also holds the name that an alias leads to, even with no facts left, since `merges` prints it.
 - Byte-order marks that begin any line of an import belong to its first name if the store holds that name
   with them. Of several such names, the one with the most marks is meant. Other marks are the files', and
@@ -66,16 +68,3 @@
 - A lookup needs only permission to read the store.
 - A lookup, a change or a merge's step ends in the folder where it began, even if that's moved meanwhile.
   The folder may be reached by a symbolic link, but facts.root and facts.pages can't be such links.
-
-### Everyday rules
-- A part can be any length. Once it's tidied, it can't be blank, or have a tab, a line break, another
-  control character or a mark that changes the direction of text.
-- Only `init` makes a store, so a mistyped folder doesn't start a second one. It leaves an existing
-  store as it is.
-- Adding a fact that's there, or removing one that isn't, succeeds and says so.
-- Any subject with two or more values for one property is a conflict, for a person to judge.
-- A merge replaces the name wherever it is a whole subject, property or value, and leaves alone a longer
-  name that only contains it. The old name stays as an alias of the kept one.
-- A merge is refused if either name is in no fact, if the duplicate was already merged into something
-  else, or if another merge is unfinished.
-- `unalias` frees the old name only once its merge has finished.
